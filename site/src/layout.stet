@@ -1,0 +1,59 @@
+// Where the eighteen hexagons are, and which of them share an edge. They have the places and the
+// names of the James Webb telescope's, in two rings round a hub that never moves.
+//
+// Lengths on the mirror are in widths of a segment, from one flat side to the other.
+import math { tau }
+import ./vector { Vector }
+
+pub const segment_count = 18
+
+// The distance from a hexagon's center to each of its corners.
+pub const corner_radius = 1.0 / F64(3).sqrt()
+
+// The hexagons stand in five columns, and `half_row` counts down one in halves of a hexagon.
+pub table Place | label: Str | column: Int | half_row: Int {
+  a1            | "A1"       | 0           | -2
+  a2            | "A2"       | 1           | -1
+  a3            | "A3"       | 1           | 1
+  a4            | "A4"       | 0           | 2
+  a5            | "A5"       | -1          | 1
+  a6            | "A6"       | -1          | -1
+  b1            | "B1"       | 0           | -4
+  c1            | "C1"       | 1           | -3
+  b2            | "B2"       | 2           | -2
+  c2            | "C2"       | 2           | 0
+  b3            | "B3"       | 2           | 2
+  c3            | "C3"       | 1           | 3
+  b4            | "B4"       | 0           | 4
+  c4            | "C4"       | -1          | 3
+  b5            | "B5"       | -2          | 2
+  c5            | "C5"       | -2          | 0
+  b6            | "B6"       | -2          | -2
+  c6            | "C6"       | -1          | -3
+}
+
+pub fn Place.center(self) -> Vector {
+  Vector { x: F64(@column) * 1.5 * corner_radius, y: F64(@half_row) / 2.0 }
+}
+
+// A hexagon's corners, measured from its center.
+pub const corners = List.filled_by(6, i => Vector.from_angle(F64(i) * tau / 6.0) * corner_radius)
+
+pub type Neighbor = hub | segment(Place)
+
+pub fn Neighbor.center(self) -> Vector {
+  match self {
+    :hub => Vector {}
+    :segment(place) => place.center()
+  }
+}
+
+const neighbors_by_place = Place.all.map(place => find_neighbors(place))
+
+// Whatever shares an edge with this segment.
+pub fn Place.neighbors(self) -> [Neighbor] { neighbors_by_place[Int(self)] }
+
+fn find_neighbors(place: Place) -> List<Neighbor> {
+  hexagons = Place.all.map(other => Neighbor.segment(other)) + [Neighbor.hub]
+  hexagons.filter(other => (other.center() - place.center()).length().is_near(1.0, 0.01))
+}
