@@ -1,0 +1,16 @@
+import ./vector { Vector }
+
+// How a segment lies, told by what that does to its light. At zero, it's perfectly in line.
+// - `piston` is how far ahead it puts the light, in waves.
+// - `tilt` is how many more waves that comes to across its width. A tilt of 1 moves its spot by
+//   about the spot's own radius.
+pub data Pose { piston: F64 = 0.0, tilt: Vector = Vector {} }
+pub Pose is vector
+
+// The height of the surface at a point that's measured from the segment's center.
+pub fn Pose.height_at(self, point: Vector) -> F64 { @piston + @tilt.dot(point) }
+
+// The nearest pose whose piston and tilt are each no larger than `largest`.
+pub fn Pose.limited_to(self, largest: F64) -> Pose {
+  Pose { piston: @piston.clamp(-largest, largest), tilt: @tilt.limited_to(largest) }
+}

@@ -1,0 +1,61 @@
+const right = Pose { tilt: Vector { x: 1.0 } }
+
+fn swing_for(edit segment: Segment, seconds: F64) {
+  for _ in 0..(seconds / tick_seconds).to_int_clamped() { segment.swing(Pose {}) }
+}
+
+test "a kicked segment swings to both sides, and comes to rest where it began" (place: Place) {
+  var segment = Segment(place), tilts = List<F64>()
+  segment.knock(Knock { kick: right * 20.0 })
+  for _ in 0..240 {
+    segment.swing(Pose {})
+    tilts.push(segment.pose.tilt.x)
+  }
+
+  expect tilts.any(x => x > 2.0) and tilts.any(x => x < -1.0)
+  swing_for(edit segment, 10.0)
+  expect segment.pose.tilt.length() < 0.01
+}
+
+test "a slip doesn't make the segment jump, but it comes to rest there" {
+  var segment = Segment(:a1)
+  segment.knock(Knock { kick: Pose {}, slip: right * 3.0 })
+  expect segment.pose == Pose {}
+  swing_for(edit segment, 12.0)
+  expect segment.pose.tilt.x.is_near(3.0, 0.01)
+}
+
+test "no knock takes a segment past its stops" (x: i16, y: i16, piston: i16) {
+  var segment = Segment(:c2)
+  push = Pose { piston: F64(piston), tilt: Vector { x: F64(x), y: F64(y) } }
+  segment.knock(Knock { kick: push, slip: push })
+  for _ in 0..120 {
+    segment.swing(Pose {})
+    expect segment.pose.tilt.length() < travel + 1e-9 and segment.pose.piston.abs() <= travel
+  }
+}
+
+// Where a segment comes to rest after it's been held at a tilt of 5.
+fn rest_after_holding(seconds: F64) -> F64 {
+  var segment = Segment(:b1)
+  segment.hand = Vector { x: 5.0 }
+  swing_for(edit segment, seconds)
+  expect segment.pose.tilt.x.is_near(5.0, 0.1)
+  segment.hand = none
+  swing_for(edit segment, 12.0)
+  segment.pose.tilt.x
+}
+
+expect rest_after_holding(0.2) < 1.5
+expect rest_after_holding(4.0) > 4.9
+
+test "a correction moves the segment only while its motor is on" {
+  var segment = Segment(:a1)
+  segment.correct(right)
+  expect segment.pose == right and segment.seat == right
+  segment.is_motor_on = false
+  segment.correct(right)
+  expect segment.pose == right and segment.seat == right
+}
+
+expect Set.of(Place.all.map(place => swings_per_second(place).bits())).size == segment_count
