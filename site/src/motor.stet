@@ -1,0 +1,30 @@
+// How a motor chooses its correction. It's given the readings along its own edges and nothing else,
+// so it doesn't know where its segment really is, where the star is, or whose motors are off.
+import ./pose { Pose }
+
+// What the sensors on one edge measure. `gap` is the neighbor less this segment: its piston is the
+// step between them at the middle of the edge, and its tilt is the fold.
+pub data Reading { gap: Pose, faces_hub: Bool }
+
+// A larger gap pulls no harder than this, so one wild neighbor can't drag a segment far.
+const largest_gap = 0.07
+
+// The hub never moves, so its edges count for more. If they didn't, a single stuck segment of the
+// inner ring could tow the whole mirror after it.
+const hub_weight = 4.0
+
+// The share of each gap that's closed in one tick.
+const gain = 0.04
+
+pub fn correction(readings: [Reading]) -> Pose {
+  // A motor leaves a segment alone if all its edges are flush.
+  claim if readings.all(reading => reading.gap == Pose {}) { result == Pose {} }
+
+  var pull = Pose {}
+  for reading in readings {
+    weight = if reading.faces_hub { hub_weight } else { 1.0 }
+    pull += reading.gap.limited_to(largest_gap) * weight
+  }
+
+  pull * gain
+}
