@@ -1,0 +1,69 @@
+// The eighteen segments together, and the loop from their sensors to their motors.
+import ./layout { Place, segment_count }
+import ./motor { Reading }
+import ./pose { Pose }
+import ./segment { Knock, Segment, travel }
+import ./sensors
+import ./vector { Vector }
+
+pub type Mirror { segments: List<Segment> }
+  claim @segments.size == segment_count
+
+pub fn Mirror.new() -> Mirror {
+  Mirror { segments: List.filled_by(segment_count, i => Segment(Place.all[i])) }
+}
+
+pub fn Mirror.at(self, place: Place) -> read Segment { @segments[Int(place)] }
+pub fn Mirror.poses(self) -> List<Pose> { @segments.map(segment => segment.pose) }
+
+pub fn Mirror.readings(self, place: Place) -> List<Reading> { sensors.read_edges(@poses(), place) }
+
+pub fn Mirror.knock(edit self, place: Place, knock: Knock) { @segments[Int(place)].knock(knock) }
+
+// Holds a segment at a tilt, or lets go of it if that's none.
+pub fn Mirror.hold(edit self, place: Place, tilt: Vector?) { @segments[Int(place)].hand = tilt }
+
+pub fn Mirror.switch_motor(edit self, place: Place, is_on: Bool) {
+  claim @at(place).is_motor_on == is_on
+  claim every other: Place { other == place or identical(@at(other), old @at(other)) }
+
+  @segments[Int(place)].is_motor_on = is_on
+}
+
+// Lets a tick pass. `forces` has what's pushing on each segment from outside.
+pub fn Mirror.tick(edit self, forces: [Pose]) {
+  require forces.size == segment_count
+
+  // Time alone never moves the seat of a segment whose motor is off, or switches a motor.
+  claim every place: Place {
+    if not old @at(place).is_motor_on and old @at(place).hand is none {
+      identical(@at(place).seat, old @at(place).seat)
+    }
+  }
+
+  claim every place: Place { @at(place).is_motor_on == old @at(place).is_motor_on }
+
+  @run_motors()
+  for i, edit segment in @segments { segment.swing(forces[i]) }
+}
+
+// All the sensors are read before any motor moves.
+fn Mirror.run_motors(edit self) {
+  // A segment whose motor is off receives nothing.
+  claim every place: Place {
+    if not old @at(place).is_motor_on { identical(@at(place), old @at(place)) }
+  }
+
+  // Each of the others gets just what its own edges' readings call for.
+  claim every place: Place {
+    if old @at(place).is_motor_on {
+      identical(
+        @at(place).seat,
+        (old @at(place).seat + motor.correction(old @readings(place))).limited_to(travel),
+      )
+    }
+  }
+
+  corrections = Place.all.map(place => motor.correction(@readings(place)))
+  for i, edit segment in @segments { segment.correct(corrections[i]) }
+}

@@ -1,0 +1,64 @@
+import ./segment { tick_seconds }
+
+const calm = List.filled(segment_count, Pose {})
+
+fn run_for(edit mirror: Mirror, seconds: F64) {
+  for _ in 0..(seconds / tick_seconds).to_int_clamped() { mirror.tick(calm) }
+}
+
+fn error_of(pose: Pose) -> F64 { max(pose.piston.abs(), pose.tilt.length()) }
+
+fn slip(x: F64, y: F64, piston: F64) -> Knock {
+  Knock { kick: Pose {}, slip: Pose { piston, tilt: Vector { x, y } } }
+}
+
+test "a mirror that's in line stays exactly so" {
+  var mirror = Mirror()
+  run_for(edit mirror, 1.0)
+  expect mirror.poses() == calm
+}
+
+test "the motors bring back any one segment" {
+  var mirror = Mirror()
+  mirror.knock(each(Place.all), slip(3.0, -2.0, 1.0))
+  run_for(edit mirror, 12.0)
+  expect mirror.poses().all(pose => error_of(pose) < 0.02)
+}
+
+test "the motors bring back a mirror that has all slipped as far as it can" {
+  var mirror = Mirror()
+  spread = each(0.0, 1.0, 2.4)
+  for i, place in Place.all {
+    way = Vector.from_angle(F64(i) * spread) * 99.0
+    mirror.knock(place, slip(way.x, way.y, way.x))
+  }
+
+  run_for(edit mirror, 45.0)
+  expect mirror.poses().all(pose => error_of(pose) < 0.02)
+}
+
+test "a segment whose motor is off stays out, and hardly leads the others astray" {
+  var mirror = Mirror()
+  stuck = each(Place.all)
+  mirror.switch_motor(stuck, false)
+  mirror.knock(stuck, slip(4.0, 0.0, 0.0))
+  run_for(edit mirror, 12.0)
+  expect mirror.at(stuck).pose.tilt.x.is_near(4.0, 0.01)
+  expect Place.all.all(place => place == stuck or error_of(mirror.at(place).pose) < 0.25)
+
+  mirror.switch_motor(stuck, true)
+  run_for(edit mirror, 12.0)
+  expect mirror.poses().all(pose => error_of(pose) < 0.02)
+}
+
+// A motor that knew where its segment really was would go back to zero.
+test "a motor lines up with its neighbors, even when they're the ones that are wrong" {
+  var mirror = Mirror()
+  for place in [Place.a1, Place.c1, Place.c6] {
+    mirror.switch_motor(place, false)
+    mirror.knock(place, slip(0.0, 0.0, 2.0))
+  }
+
+  run_for(edit mirror, 15.0)
+  expect mirror.at(:b1).pose.piston.is_near(2.0, 0.01)
+}
