@@ -1,0 +1,95 @@
+// How the beams add up where they meet, in light of one color.
+//
+// Each beam makes the spot of a lone hexagon, moved aside by its tilt. The spots are added as
+// waves, each arriving from its own part of the mirror, and that's where the stripes come from.
+import math { pi, tau }
+import ./beams { Beam }
+import ./layout { Place, corners }
+import ./segment { travel }
+import ./vector { Vector }
+
+// A tilt of 1 moves a spot by this many pixels. The finest stripes are then six pixels apart.
+pub const pixels_per_tilt = 24.0
+
+// How many pixels a spot can be from the middle.
+const farthest_spot = (travel * pixels_per_tilt).ceil().to_int_clamped()
+
+// A row of complex numbers, in two lists so that the loops over it can use vector instructions.
+data Waves { real: List<F32>, imaginary: List<F32> }
+
+// What stays the same from one picture to the next, for one color.
+pub type Band {
+  // The picture is this many pixels wide and high.
+  size: Int,
+  // How many of this color's waves fit in one of a Pose's.
+  frequency: F64,
+  // The lower half of a lone hexagon's spot, large enough to fill the picture wherever it is.
+  spot: List<List<F32>>,
+  // How each segment's phase turns along a row of the picture.
+  across: List<Waves>,
+}
+
+pub fn Band.new(size: Int, frequency: F64) -> Band {
+  reach = size / 2 + farthest_spot
+  spot = List.filled_by(reach + 1, y => spot_row(y, reach, frequency))
+  across = Place.all.map(place => phases_across(place, size, frequency))
+  Band { size, frequency, spot, across }
+}
+
+// How bright each pixel of a row is. The middle of one lone spot is 1.
+pub fn Band.brightness(self, beams: [Beam], row: Int) -> List<F32> {
+  var sum = Waves { real: List.filled(@size, F32(0)), imaginary: List.filled(@size, F32(0)) }
+  y = row - @size / 2
+  for beam in beams {
+    left = farthest_spot - to_pixels(beam.pose.tilt.x)
+    spot = @spot[(y - to_pixels(beam.pose.tilt.y)).abs()][left..left + @size]
+    phase = tau * @frequency * (beam.pose.piston - F64(y) / pixels_per_tilt * beam.place.center().y)
+    add_beam(edit sum, spot, @across[Int(beam.place)], F32(phase.cos()), F32(phase.sin()))
+  }
+
+  List.filled_by(@size, x => sum.real[x] * sum.real[x] + sum.imaginary[x] * sum.imaginary[x])
+}
+
+// Nearly all of the page's time is spent in this loop.
+simd fn add_beam(edit sum: Waves, spot: [F32], across: Waves, cos: F32, sin: F32) {
+  require sum.real.size == spot.size, sum.imaginary.size == spot.size
+  require across.real.size == spot.size, across.imaginary.size == spot.size
+
+  for x, amplitude in spot {
+    sum.real[x] += amplitude * (across.real[x] * cos - across.imaginary[x] * sin)
+    sum.imaginary[x] += amplitude * (across.real[x] * sin + across.imaginary[x] * cos)
+  }
+}
+
+// A spot is some fifty pixels wide and has no sharp edge, so whole pixels place it well enough.
+fn to_pixels(tilt: F64) -> Int {
+  (tilt * pixels_per_tilt).round().to_int() else panic("a tilt isn't a number")
+}
+
+fn phases_across(place: Place, size: Int, frequency: F64) -> Waves {
+  turn = -tau * frequency * place.center().x / pixels_per_tilt
+  phases = List.filled_by(size, x => turn * F64(x - size / 2))
+  Waves { real: phases.map(p => F32(p.cos())), imaginary: phases.map(p => F32(p.sin())) }
+}
+
+// The row runs from `reach` pixels left of the spot's middle to as many on its right.
+fn spot_row(y: Int, reach: Int, frequency: F64) -> List<F32> {
+  right = List.filled_by(reach + 1, x => {
+    F32(hexagon_amplitude(Vector { x: F64(x), y: F64(y) } * (frequency / pixels_per_tilt)))
+  })
+
+  right[1..].reversed() + right
+}
+
+// The Fourier transform of a hexagon, which is the sum of those of the three rhombuses in it.
+fn hexagon_amplitude(direction: Vector) -> F64 {
+  a = pi * direction.dot(corners[0])
+  b = pi * direction.dot(corners[2])
+  c = pi * direction.dot(corners[4])
+  (sinc_a, sinc_b, sinc_c) = (sinc(a), sinc(b), sinc(c))
+  (sinc_a * sinc_b * c.cos() + sinc_b * sinc_c * a.cos() + sinc_c * sinc_a * b.cos()) / 3.0
+}
+
+fn sinc(x: F64) -> F64 {
+  if x == 0.0 { 1.0 } else { x.sin() / x }
+}
