@@ -7,14 +7,14 @@ import ./pose { Pose }
 pub data Reading { gap: Pose, faces_hub: Bool }
 
 // A larger gap pulls no harder than this, so one wild neighbor can't drag a segment far.
-const largest_gap = 0.07
+const largest_gap = 0.06
 
 // The hub never moves, so its edges count for more. If they didn't, a single stuck segment of the
 // inner ring could tow the whole mirror after it.
 const hub_weight = 4.0
 
 // The share of each gap that's closed in one tick.
-const gain = 0.04
+const gain = 0.025
 
 pub fn correction(readings: [Reading]) -> Pose {
   // A motor leaves a segment alone if all its edges are flush.

@@ -12,7 +12,7 @@ pub const tick_seconds = 1.0 / 120.0
 pub const travel = 7.5
 
 // These are rates, for each second.
-const friction = 1.5
+const friction = 1.1
 const grip = 30.0
 const creep = 1.4
 

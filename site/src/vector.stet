@@ -7,6 +7,11 @@ pub fn Vector.from_angle(radians: F64) -> Vector { Vector { x: radians.cos(), y:
 pub fn Vector.dot(self, other: Vector) -> F64 { @x * other.x + @y * other.y }
 pub fn Vector.length(self) -> F64 { @dot(self).sqrt() }
 
+pub fn Vector.rotated(self, radians: F64) -> Vector {
+  turn = Vector.from_angle(radians)
+  Vector { x: @x * turn.x - @y * turn.y, y: @x * turn.y + @y * turn.x }
+}
+
 // The same vector, shortened if it's longer than `longest`.
 pub fn Vector.limited_to(self, longest: F64) -> Vector {
   if @length() > longest { self * (longest / @length()) } else { self }
