@@ -1,5 +1,68 @@
 @import "stet/look";
 
-@palette { color: #e9b949 }
+@palette { color: #f0bd55; gray: cool }
 
-.sky canvas { width: 600px }
+:root {
+  --font-heading: "Iowan Old Style", "Palatino Linotype", Palatino, Georgia, "Liberation Serif", serif;
+  --night: #070a15;
+  --line: #262e47;
+  color-scheme: dark;
+}
+
+body {
+  background: radial-gradient(90rem 50rem at 25% 40%, #111830, var(--night) 70%) var(--night);
+  min-height: 100dvh;
+}
+
+/* The two views are as large as they can be while they and their controls fit in the window. */
+main {
+  --gutter: clamp(1rem, 3vw, 2.5rem);
+  --view: clamp(19rem, 100dvh - 16.5rem, 52rem);
+  background: none;
+  box-sizing: content-box;
+  max-width: calc(2 * var(--view) + var(--gutter));
+  margin-inline: auto;
+  padding: 1.1rem 1rem 2rem;
+}
+
+.masthead {
+  display: flex;
+  align-items: center;
+  justify-content: space-between;
+  gap: 1rem;
+  margin-bottom: 0.9rem;
+
+  h1 { margin: 0; font-size: clamp(1.2rem, 3.4vw, 2rem); font-weight: 500; color: #f8e3b0 }
+  p { margin: 0; color: var(--muted-foreground) }
+}
+
+.stage {
+  display: grid;
+  grid-template: "mirror sky" "toolbar gauges" / minmax(0, 1fr) minmax(0, 1fr);
+  gap: 0.75rem var(--gutter);
+}
+
+.mirror, .sky {
+  position: relative;
+  aspect-ratio: 1;
+
+  canvas { display: block; width: 100%; height: 100% }
+}
+
+.mirror { grid-area: mirror }
+
+.sky {
+  grid-area: sky;
+  overflow: hidden;
+  border-radius: 1.1rem;
+  box-shadow: 0 0 0 1px var(--line);
+}
+
+.toolbar {
+  grid-area: toolbar;
+  display: flex;
+  flex-wrap: wrap;
+  align-content: start;
+  justify-content: center;
+  gap: 0.5rem 0.75rem;
+}

@@ -57,3 +57,16 @@ fn find_neighbors(place: Place) -> List<Neighbor> {
   hexagons = Place.all.map(other => Neighbor.segment(other)) + [Neighbor.hub]
   hexagons.filter(other => (other.center() - place.center()).length().is_near(1.0, 0.01))
 }
+
+// Each shared edge, listed once.
+pub const edges = Place.all.flat_map(place => edges_owned_by(place))
+
+// An edge between two segments belongs to the earlier one.
+fn edges_owned_by(place: Place) -> List<(Place, Neighbor)> {
+  owned = place.neighbors().filter(neighbor => match neighbor {
+    :hub => true
+    :segment(other) => Int(place) < Int(other)
+  })
+
+  owned.map(neighbor => (place, neighbor))
+}

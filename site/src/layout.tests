@@ -22,3 +22,7 @@ test "no two hexagons overlap" (one: Place, other: Place) {
 }
 
 expect Place.all.all(place => place.label == place.name.upper_ascii())
+
+// Six edges face the hub, six are within the inner ring, twelve within the outer, and eighteen
+// between the two.
+expect edges.size == 42 and Set.of(edges).size == 42
