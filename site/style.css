@@ -51,6 +51,29 @@ main {
 
 .mirror { grid-area: mirror }
 
+.segment {
+  position: absolute;
+  min-width: 0;
+  min-height: 0;
+  padding: 0;
+  translate: -50% -50%;
+  clip-path: polygon(25% 0, 75% 0, 100% 50%, 75% 100%, 25% 100%, 0 50%);
+  background: none;
+  outline: none;
+  cursor: pointer;
+  -webkit-tap-highlight-color: transparent;
+
+  /* The hexagon would clip an outline, so the focus ring is drawn inside it. */
+  &:focus-visible::after {
+    content: "";
+    position: absolute;
+    inset: 9% 14.5%;
+    border: 3px solid white;
+    border-radius: 50%;
+    box-shadow: 0 0 0 2px var(--night), inset 0 0 0 2px var(--night);
+  }
+}
+
 .sky {
   grid-area: sky;
   overflow: hidden;
@@ -66,3 +89,5 @@ main {
   justify-content: center;
   gap: 0.5rem 0.75rem;
 }
+
+.hint { flex-basis: 100%; margin: 0; text-align: center; color: var(--muted-foreground) }

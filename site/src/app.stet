@@ -1,8 +1,7 @@
-import icons { Icon }
 import site
 import ./mirror_view { MirrorView }
 import ./sky_view { SkyView }
-import ./telescope
+import ./toolbar { Toolbar }
 
 const config = site.Config { base: "./", wasm: ["site/src/camera"] }
 
@@ -17,11 +16,7 @@ view Page() {
     <div class="stage">
       <MirrorView/>
       <SkyView/>
-      <div class="toolbar">
-        <button class="primary" on.click={telescope.shake()}>
-          <Icon name={icons.vibrate}/>"Shake the frame"
-        </button>
-      </div>
+      <Toolbar/>
     </div>
   </main>
 }

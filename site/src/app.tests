@@ -1,21 +1,66 @@
-import test_tabs { BrowserTab, css, open_tab, wait }
+import test_tabs { wait }
+import ./helpers {
+  has_spot_at, is_middle_white, mirror_at, open_page, segment, sky_at, tap_mirror, use_tool,
+}
 
 with test_tabs
 
-// Only the light of nearly all the segments, arriving in step, is bright enough to look white.
-fn is_middle_white(tab: BrowserTab) -> Bool {
-  box = tab.bounding_box(css(".sky canvas"))
-  tab.color_at(css(".sky canvas"), box.width / 2.0, box.height / 2.0).b > 250
-}
-
 test "a shake scatters the star, and the motors gather it again" {
-  tab = open_tab("/")
-  tab.set_frame_rate(10)
-  wait(100ms)
+  tab = open_page()
   expect is_middle_white(tab)
   tab.click("Shake the frame")
   wait(2s)
   expect not is_middle_white(tab)
   wait(15s)
   expect is_middle_white(tab)
+}
+
+test "a flicked segment's spot stays out while its motor is off, and comes home once it's on" {
+  tab = open_page()
+  use_tool(tab, "Motor", ["C2"])
+  expect tab.name_of(segment("C2")) == "Segment C2, motor off"
+  tab.click("Flick")
+  tap_mirror(tab, 1.732 + 0.35, 0.0)
+  wait(9s)
+  expect has_spot_at(tab, 4.0, 0.0) and not has_spot_at(tab, -4.0, 0.0)
+
+  use_tool(tab, "Motor", ["C2"])
+  wait(8s)
+  expect not has_spot_at(tab, 4.0, 0.0) and is_middle_white(tab)
+}
+
+test "covering a segment takes away its own spot, and leaves another's" {
+  tab = open_page()
+  use_tool(tab, "Motor", ["C2", "C5"])
+  tab.click("Flick")
+  tap_mirror(tab, 1.732 + 0.35, 0.0)
+  tap_mirror(tab, -1.732 - 0.35, 0.0)
+  wait(9s)
+  expect has_spot_at(tab, 4.0, 0.0) and has_spot_at(tab, -4.0, 0.0)
+
+  use_tool(tab, "Cover", ["C2"])
+  expect tab.name_of(segment("C2")) == "Segment C2, covered, motor off"
+  expect not has_spot_at(tab, 4.0, 0.0) and has_spot_at(tab, -4.0, 0.0)
+  use_tool(tab, "Cover", ["C2"])
+  expect has_spot_at(tab, 4.0, 0.0) and has_spot_at(tab, -4.0, 0.0)
+}
+
+test "the mirror's picture shows a cover and a stopped motor on the right hexagons" {
+  tab = open_page()
+  use_tool(tab, "Cover", ["B1"])
+  use_tool(tab, "Motor", ["B4"])
+  expect mirror_at(tab, 0.25, -2.0).r < 60 and mirror_at(tab, 0.25, 2.0).r > 120
+  expect mirror_at(tab, 0.0, 2.1) == test_tabs.TestColor { r: 201, g: 42, b: 61, a: 255 }
+  expect mirror_at(tab, 0.0, 1.12).g > 90
+}
+
+test "the keyboard works a segment once for each press, and the right button doesn't" {
+  tab = open_page()
+  tab.click("Cover")
+  tab.press_in(segment("A3"), "enter")
+  expect tab.name_of(segment("A3")) == "Segment A3, covered"
+  tab.right_click(segment("A3"))
+  expect tab.name_of(segment("A3")) == "Segment A3, covered"
+  tab.press_in(segment("A3"), "space")
+  expect tab.name_of(segment("A3")) == "Segment A3"
 }

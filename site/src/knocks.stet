@@ -10,6 +10,20 @@ import ./vector { Vector }
 // Steps of this angle spread points evenly over a disk, like a sunflower's seeds.
 const golden_angle = 2.399963
 
+// Tips a segment toward `direction`, which has a length of 1. The kick is a little to one side of
+// the slip, so that the spot swings in loops. The others feel a shiver, and the nearest feel most.
+pub fn flick(edit mirror: Mirror, place: Place, direction: Vector, edit rng: Rng) {
+  jitter = random_pose(edit rng)
+  kick = Pose { tilt: direction.rotated(0.6) * 19.0 } + jitter * 3.0
+  mirror.knock(place, Knock { kick, slip: Pose { tilt: direction * 4.0 } + jitter * 0.5 })
+
+  for other in Place.all {
+    if other == place { continue }
+    distance = (other.center() - place.center()).length()
+    mirror.knock(other, Knock { kick: random_pose(edit rng) * (0.9 / distance) })
+  }
+}
+
 // Each mount passes the frame's push on with its own strength and direction, and slips a little.
 // A push of length 1 is a good hard shake.
 pub fn shake(edit mirror: Mirror, push: Vector, edit rng: Rng) {

@@ -26,3 +26,13 @@ expect Place.all.all(place => place.label == place.name.upper_ascii())
 // Six edges face the hub, six are within the inner ring, twelve within the outer, and eighteen
 // between the two.
 expect edges.size == 42 and Set.of(edges).size == 42
+
+test "a point is on its own segment right up to each corner" {
+  place = each(Place.all)
+  for corner in corners {
+    expect place_at(place.center() + corner * 0.98) == place
+    expect place_at(place.center() + corner * 1.02) != place
+  }
+}
+
+expect place_at(Vector {}) is none and place_at(Vector { x: 2.4 }) is none

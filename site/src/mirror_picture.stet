@@ -3,8 +3,8 @@ import browser
 import math { tau }
 import ./layout { Place }
 import ./mirror { Mirror }
-import ./shapes { fill, stroke, trace_circle, trace_hexagon, trace_line, write }
-import ./segment { Segment }
+import ./shapes { fill, stroke, trace_circle, trace_hexagon, trace_line }
+import ./segment_picture
 import ./sensors
 import ./vector { Vector }
 
@@ -16,11 +16,7 @@ pub const span = 5.8
 
 const frame_radius = 2.76
 
-// Real tilts are far too small to see, so these say how much a tilt of 1 is made to show.
-const shift_for_tilt = 0.02
-const reflection_for_tilt = 0.42
-
-pub fn draw(pen: CanvasRenderingContext2D, mirror: Mirror) {
+pub fn draw(pen: CanvasRenderingContext2D, mirror: Mirror, covered: Set<Place>) {
   pen.reset()
   pen.translate(size / 2, size / 2)
   pen.scale(F64(size) / span, F64(size) / span)
@@ -29,8 +25,11 @@ pub fn draw(pen: CanvasRenderingContext2D, mirror: Mirror) {
 
   draw_frame(pen)
   for place in Place.all { draw_mount(pen, place) }
-  gold = gold_reflection(pen)
-  for place in Place.all { draw_segment(pen, mirror.at(place), gold) }
+  gold = segment_picture.gold_reflection(pen)
+  for place in Place.all {
+    segment_picture.draw(pen, mirror.at(place), covered.has(place), gold)
+  }
+
   draw_sensors(pen, mirror)
 }
 
@@ -67,50 +66,12 @@ fn draw_mount(pen: CanvasRenderingContext2D, place: Place) {
   stroke(pen, "#2a324a", 0.015)
 }
 
-// All the segments reflect one glow. It runs smoothly across them only while they're in line.
-fn gold_reflection(pen: CanvasRenderingContext2D) -> CanvasGradient {
-  glow = pen.create_radial_gradient(-1.0, -1.2, 0.0, -0.4, -0.5, 6.0)
-  stops = [
-    (0.0, "#fff6d2"),
-    (0.1, "#fbdc85"),
-    (0.24, "#e5ac3e"),
-    (0.36, "#b9781f"),
-    (0.43, "#dfa63f"),
-    (0.52, "#a5661a"),
-    (0.7, "#6b3f12"),
-    (0.85, "#b57a26"),
-    (1.0, "#59340f"),
-  ]
-
-  for (offset, color) in stops { glow.add_color_stop(offset, color) }
-  glow
-}
-
-fn draw_segment(pen: CanvasRenderingContext2D, segment: Segment, gold: CanvasGradient) {
-  pose = segment.pose
-  center = segment.place.center() + pose.tilt * shift_for_tilt
-  scale = 0.93 + 0.014 * pose.piston
-
-  // The glass has some thickness, which shows on the side that's lifted.
-  trace_hexagon(pen, center - pose.tilt * 0.009 + Vector { y: 0.014 }, scale)
-  fill(pen, "#4a2f0d")
-
-  trace_hexagon(pen, center, scale)
-  pen.save()
-  pen.translate(pose.tilt.x * reflection_for_tilt, pose.tilt.y * reflection_for_tilt)
-  pen.fill_style = gold
-  pen.fill()
-  pen.restore()
-  stroke(pen, "rgb(255 240 190 / 0.55)", 0.01)
-  write(pen, segment.place.label, center + Vector { y: 0.3 }, "rgb(45 24 0 / 0.75)")
-}
-
 // Each edge has a lamp, which goes from green to red as its two sides part.
 fn draw_sensors(pen: CanvasRenderingContext2D, mirror: Mirror) {
   poses = mirror.poses()
   for (place, neighbor) in layout.edges {
     gap = sensors.read_edge(poses, place, neighbor).gap
-    alarm = min(gap.piston.hypot(gap.tilt.length()), 1.0)
+    alarm = min(gap.length(), 1.0)
     middle = (place.center() + neighbor.center()) / 2.0
     along = (neighbor.center() - place.center()).rotated(tau / 4.0) * (0.045 + 0.04 * alarm)
     pen.begin_path()

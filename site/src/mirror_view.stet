@@ -1,10 +1,13 @@
 // The view of the mirror.
 import browser
-import ./mirror_picture
+import ./layout { Place, corner_radius }
+import ./mirror_picture { span }
 import ./telescope
+import ./touch
+import ./vector { Vector }
 
 pub view MirrorView() {
-  <div class="mirror">
+  <div class="mirror" role="group" aria-label="The mirror" on.pointerdown={press(event)}>
     <canvas
       width={mirror_picture.size}
       height={mirror_picture.size}
@@ -12,13 +15,42 @@ pub view MirrorView() {
       aria-label="Eighteen gold hexagons in a round frame"
       on.mount={await paint(element)}
     ></canvas>
+    for place in Place.all { <SegmentButton place={place}/> }
   </div>
+}
+
+// An unseen button lies over each hexagon, for the keyboard and for screen readers. A pointer's
+// presses are heard by the whole mirror, so only a click that came from no pointer counts here.
+view SegmentButton(place: Place) {
+  live cover = if telescope.covered.has(place) { ", covered" } else { "" }
+  live motor = if telescope.mirror.at(place).is_motor_on { "" } else { ", motor off" }
+
+  <button
+    class="plain segment"
+    data-place={place.label}
+    aria-label="Segment {place.label}{@cover}{@motor}"
+    style.left="{50.0 + 100.0 * place.center().x / span}%"
+    style.top="{50.0 + 100.0 * place.center().y / span}%"
+    style.width="{200.0 * corner_radius / span}%"
+    style.height="{100.0 / span}%"
+    on.click={if event.click_count == 0 { touch.tap(place, Vector {}) }}
+  ></button>
+}
+
+fn press(event: PointerEvent) {
+  if event.button != 0 { return }
+  point = point_of(event)
+  if layout.place_at(point) is some(place) { touch.tap(place, point - place.center()) }
+}
+
+fn point_of(event: PointerEvent) -> Vector {
+  Vector { x: event.x / event.width - 0.5, y: event.y / event.height - 0.5 } * span
 }
 
 fn paint(canvas: HTMLCanvasElement) {
   pen = canvas.get_context("2d") else return
   loop {
-    mirror_picture.draw(pen, telescope.mirror)
+    mirror_picture.draw(pen, telescope.mirror, telescope.covered)
     _ = await Window.next_frame()
   }
 }

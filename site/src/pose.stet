@@ -10,6 +10,8 @@ pub Pose is vector
 // The height of the surface at a point that's measured from the segment's center.
 pub fn Pose.height_at(self, point: Vector) -> F64 { @piston + @tilt.dot(point) }
 
+pub fn Pose.length(self) -> F64 { @piston.hypot(@tilt.length()) }
+
 // The nearest pose whose piston and tilt are each no larger than `largest`.
 pub fn Pose.limited_to(self, largest: F64) -> Pose {
   Pose { piston: @piston.clamp(-largest, largest), tilt: @tilt.limited_to(largest) }

@@ -24,6 +24,8 @@ pub type Segment {
   pub readonly pose: Pose = Pose {},
   pub readonly seat: Pose = Pose {},
   pub readonly speed: Pose = Pose {},
+  // How far its motor has moved it in all, which turns the gear in its picture.
+  pub readonly distance_driven: F64 = 0.0,
   // The tilt that a hand is holding it at.
   pub hand: Vector? = none,
   pub is_motor_on: Bool = true,
@@ -47,6 +49,7 @@ pub fn Segment.correct(edit self, correction: Pose) {
   if not @is_motor_on { return }
   @seat = (@seat + correction).limited_to(travel)
   @pose = (@pose + correction).limited_to(travel)
+  @distance_driven += correction.length()
 }
 
 // Lets the segment swing for a tick, while `force` pushes on it.

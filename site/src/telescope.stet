@@ -6,6 +6,7 @@ import ./layout { Place, segment_count }
 import ./mirror { Mirror }
 import ./pose { Pose }
 import ./segment { tick_seconds }
+import ./vector { Vector }
 
 // A hidden tab gets no frames, so a longer gap between two counts as this many seconds.
 const longest_frame = 0.1
@@ -33,4 +34,23 @@ task keep_time {
 pub fn shake() {
   push = knocks.random_direction(edit @rng)
   knocks.shake(edit @mirror, push, edit @rng)
+}
+
+// `offset` is where the segment was hit, from its center. A hit near the center can go any way.
+pub fn flick(place: Place, offset: Vector) {
+  direction = if offset.length() < 0.15 {
+    knocks.random_direction(edit @rng)
+  } else {
+    offset / offset.length()
+  }
+
+  knocks.flick(edit @mirror, place, direction, edit @rng)
+}
+
+pub fn toggle_cover(place: Place) {
+  if @covered.has(place) { @covered.swap_remove(place) } else { @covered.add(place) }
+}
+
+pub fn toggle_motor(place: Place) {
+  @mirror.switch_motor(place, not @mirror.at(place).is_motor_on)
 }

@@ -1,0 +1,52 @@
+// Steps and questions that the page's tests share.
+import test_tabs { BrowserTab, TestColor, css, open_tab, wait }
+
+// Ten frames a second is the fewest at which the telescope keeps real time.
+pub fn open_page() -> BrowserTab {
+  tab = open_tab("/")
+  tab.set_frame_rate(10)
+  wait(200ms)
+  tab
+}
+
+pub fn segment(label: Str) -> Text { css(".segment[data-place={label}]") }
+
+// The color where a spot with this tilt would be. The picture runs from -9 to 9.
+pub fn sky_at(tab: BrowserTab, x: F64, y: F64) -> TestColor {
+  side = tab.bounding_box(css(".sky canvas")).width
+  tab.color_at(css(".sky canvas"), side * (0.5 + x / 18.0) + 0.5, side * (0.5 + y / 18.0) + 0.5)
+}
+
+// A spot is gold, and the faint light between spots is blue.
+pub fn has_spot_at(tab: BrowserTab, x: F64, y: F64) -> Bool { sky_at(tab, x, y).r > 170 }
+
+// Only the light of most of the segments, arriving in step, is bright enough to look white.
+pub fn is_middle_white(tab: BrowserTab) -> Bool { sky_at(tab, 0.0, 0.0).b > 250 }
+
+// Turns widths of a segment from the hub into pixels from the top left of the mirror's picture.
+pub fn on_mirror(tab: BrowserTab, x: F64, y: F64) -> (F64, F64) {
+  side = tab.bounding_box(css(".mirror")).width
+  (side * (0.5 + x / 5.8), side * (0.5 + y / 5.8))
+}
+
+pub fn mirror_at(tab: BrowserTab, x: F64, y: F64) -> TestColor {
+  (left, top) = on_mirror(tab, x, y)
+  tab.color_at(css(".mirror canvas"), left, top)
+}
+
+pub fn point_at_mirror(tab: BrowserTab, x: F64, y: F64) {
+  (left, top) = on_mirror(tab, x, y)
+  tab.point_at(css(".mirror"), left, top)
+}
+
+pub fn tap_mirror(tab: BrowserTab, x: F64, y: F64) {
+  point_at_mirror(tab, x, y)
+  tab.pointer_down()
+  tab.pointer_up()
+}
+
+pub fn use_tool(tab: BrowserTab, tool: Str, labels: [Str]) {
+  tab.click(tool)
+  for label in labels { tab.click(segment(label)) }
+  wait(200ms)
+}

@@ -1,0 +1,25 @@
+// The controls under the mirror.
+import icons { Icon }
+import ./telescope
+import ./touch { Tool }
+
+pub view Toolbar() {
+  <div class="toolbar">
+    <div class="segmented" role="group" aria-label="What a tap does">
+      for tool in Tool.all {
+        <button aria-pressed={touch.tool == tool} on.click={touch.choose(tool)}>
+          match tool {
+            :flick => <Icon name={icons.pointer}/>
+            :cover => <Icon name={icons.eye_off}/>
+            :motor => <Icon name={icons.settings}/>
+          }
+          {tool.label}
+        </button>
+      }
+    </div>
+    <button class="primary" on.click={telescope.shake()}>
+      <Icon name={icons.vibrate}/>"Shake the frame"
+    </button>
+    <p class="hint">{touch.tool.hint}</p>
+  </div>
+}
