@@ -12,6 +12,7 @@
 body {
   background: radial-gradient(90rem 50rem at 25% 40%, #111830, var(--night) 70%) var(--night);
   min-height: 100dvh;
+  overflow-x: clip;
 }
 
 /* The two views are as large as they can be while they and their controls fit in the window. */
@@ -49,7 +50,14 @@ main {
   canvas { display: block; width: 100%; height: 100% }
 }
 
-.mirror { grid-area: mirror }
+.mirror {
+  grid-area: mirror;
+  touch-action: none;
+  user-select: none;
+  -webkit-user-select: none;
+
+  canvas { border-radius: 50%; cursor: grab }
+}
 
 .segment {
   position: absolute;

@@ -10,6 +10,9 @@ pub const segment_count = 18
 // The distance from a hexagon's center to each of its corners.
 pub const corner_radius = 1.0 / F64(3).sqrt()
 
+// The frame is a ring round the whole mirror.
+pub const frame_radius = 2.76
+
 // The hexagons stand in five columns, and `half_row` counts down one in halves of a hexagon.
 pub table Place | label: Str | column: Int | half_row: Int {
   a1            | "A1"       | 0           | -2

@@ -1,7 +1,7 @@
 // Draws the mirror. The pen works in widths of a segment, with the hub at its origin.
 import browser
 import math { tau }
-import ./layout { Place }
+import ./layout { Place, frame_radius }
 import ./mirror { Mirror }
 import ./shapes { fill, stroke, trace_circle, trace_hexagon, trace_line }
 import ./segment_picture
@@ -13,8 +13,6 @@ pub const size = 1100
 
 // It's also this many widths of a segment across.
 pub const span = 5.8
-
-const frame_radius = 2.76
 
 pub fn draw(pen: CanvasRenderingContext2D, mirror: Mirror, covered: Set<Place>) {
   pen.reset()

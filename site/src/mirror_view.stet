@@ -7,12 +7,23 @@ import ./touch
 import ./vector { Vector }
 
 pub view MirrorView() {
-  <div class="mirror" role="group" aria-label="The mirror" on.pointerdown={press(event)}>
+  live sway = telescope.frame.offset * (100.0 / span)
+
+  <div
+    class="mirror"
+    role="group"
+    aria-label="The mirror"
+    on.pointerdown={if event.button == 0 { touch.press(event.id, point_of(event)) }}
+    on.pointermove={touch.move(event.id, point_of(event))}
+    on.pointerup={touch.lift(event.id)}
+    on.pointercancel={touch.cancel(event.id)}
+  >
     <canvas
       width={mirror_picture.size}
       height={mirror_picture.size}
       role="img"
       aria-label="Eighteen gold hexagons in a round frame"
+      style.translate="{@sway.x.round_to(2)}% {@sway.y.round_to(2)}%"
       on.mount={await paint(element)}
     ></canvas>
     for place in Place.all { <SegmentButton place={place}/> }
@@ -35,12 +46,6 @@ view SegmentButton(place: Place) {
     style.height="{100.0 / span}%"
     on.click={if event.click_count == 0 { touch.tap(place, Vector {}) }}
   ></button>
-}
-
-fn press(event: PointerEvent) {
-  if event.button != 0 { return }
-  point = point_of(event)
-  if layout.place_at(point) is some(place) { touch.tap(place, point - place.center()) }
 }
 
 fn point_of(event: PointerEvent) -> Vector {

@@ -1,6 +1,7 @@
 // The page's telescope, and all that a player can do to it.
 import random
 import ./beams { reflect }
+import ./frame { Frame }
 import ./knocks
 import ./layout { Place, segment_count }
 import ./mirror { Mirror }
@@ -13,6 +14,7 @@ const longest_frame = 0.1
 
 pub var mirror = Mirror()
 pub var covered = Set<Place>()
+pub var frame = Frame()
 
 var rng = random.new(Random.below(1_000_000_000))
 
@@ -26,15 +28,20 @@ task keep_time {
     last_frame = now
     while seconds_owed >= tick_seconds {
       @mirror.tick(List.filled(segment_count, Pose {}))
+      @frame.tick()
       seconds_owed -= tick_seconds
     }
   }
 }
 
-pub fn shake() {
-  push = knocks.random_direction(edit @rng)
+pub fn shake() { shove(knocks.random_direction(edit @rng)) }
+
+pub fn shove(push: Vector) {
+  @frame.shove(push)
   knocks.shake(edit @mirror, push, edit @rng)
 }
+
+pub fn hold(place: Place, tilt: Vector?) { @mirror.hold(place, tilt) }
 
 // `offset` is where the segment was hit, from its center. A hit near the center can go any way.
 pub fn flick(place: Place, offset: Vector) {

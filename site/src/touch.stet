@@ -1,15 +1,37 @@
-// What a touch on the mirror does.
+// What a touch on the mirror does. Each finger has a grip of its own, and all points are in widths
+// of a segment from the hub.
 import ./layout { Place }
+import ./segment { travel }
 import ./telescope
 import ./vector { Vector }
 
 pub table Tool | label: Str | hint: Str {
-  flick        | "Flick"    | "Tap a hexagon to flick it."
+  flick        | "Flick"    | "Tap a hexagon to flick it, or drag it and let go."
   cover        | "Cover"    | "Tap a hexagon to cover it, and again to uncover it."
   motor        | "Motor"    | "Tap a hexagon to switch its motor off, and again to switch it on."
 }
 
+// A press that strays no farther than this is still a tap.
+const tap_slack = 0.14
+
+// These say what dragging by the width of a segment does.
+const tilt_for_drag = 4.5
+const push_for_drag = 0.6
+
+data Grip {
+  // This is none for a grip on the frame or the hub.
+  place: Place?,
+  start: Vector,
+  latest: Vector,
+  // The segment's tilt when the drag began.
+  first_tilt: Vector = Vector {},
+  is_drag: Bool = false,
+}
+
 pub var tool = Tool.flick
+
+// The keys are the pointers' ids.
+var grips = Map<Int, Grip>()
 
 pub fn choose(choice: Tool) { @tool = choice }
 
@@ -19,5 +41,59 @@ pub fn tap(place: Place, offset: Vector) {
     :flick => telescope.flick(place, offset)
     :cover => telescope.toggle_cover(place)
     :motor => telescope.toggle_motor(place)
+  }
+}
+
+pub fn press(pointer: Int, point: Vector) {
+  cancel(pointer)
+  if point.length() > layout.frame_radius + tap_slack { return }
+  place = layout.place_at(point)
+  is_taken = place is not none and @grips.any((_, grip) => grip.place == place)
+  if not is_taken {
+    @grips[pointer] = Grip { place, start: point, latest: point }
+  }
+}
+
+pub fn move(pointer: Int, point: Vector) {
+  var grip = @grips.get(pointer) else return
+  if not grip.is_drag {
+    if (point - grip.start).length() <= tap_slack { return }
+    grip.is_drag = true
+    if grip.place is some(place) { grip.first_tilt = telescope.mirror.at(place).pose.tilt }
+  }
+
+  if grip.place is some(place) {
+    tilt = grip.first_tilt + (point - grip.start) * tilt_for_drag
+    telescope.hold(place, tilt.limited_to(travel))
+  } else {
+    telescope.shove(((point - grip.latest) * push_for_drag).limited_to(1.0))
+  }
+
+  grip.latest = point
+  @grips[pointer] = grip
+}
+
+pub fn lift(pointer: Int) {
+  grip = @grips.get(pointer) else return
+  cancel(pointer)
+  if grip.is_drag { return }
+  if grip.place is some(place) {
+    tap(place, grip.start - place.center())
+  } else {
+    telescope.shake()
+  }
+}
+
+// Lets go without tapping.
+pub fn cancel(pointer: Int) {
+  grip = @grips.swap_remove(pointer) else return
+  if grip.place is some(place) { telescope.hold(place, none) }
+}
+
+// A button that's let go in another window may never be reported.
+task let_go_on_blur {
+  loop {
+    await Window.wait_for(["blur"])
+    for pointer in @grips.keys() { cancel(pointer) }
   }
 }

@@ -1,0 +1,102 @@
+import test_tabs { BrowserTab, css, wait }
+import ./helpers {
+  has_spot_at, is_middle_white, on_mirror, open_page, point_at_mirror, segment, tap_mirror,
+  use_tool,
+}
+
+with test_tabs
+
+fn put_finger(tab: BrowserTab, finger: Int, x: F64, y: F64) {
+  (left, top) = on_mirror(tab, x, y)
+  tab.finger_down(css(".mirror"), left, top, finger: finger)
+}
+
+fn slide_finger(tab: BrowserTab, finger: Int, x: F64, y: F64) {
+  (left, top) = on_mirror(tab, x, y)
+  tab.finger_move(css(".mirror"), left, top, finger: finger)
+}
+
+test "a dragged segment's spot follows the hand, and goes home when it's let go" {
+  tab = open_page()
+  point_at_mirror(tab, 0.0, -2.0)
+  tab.pointer_down()
+  point_at_mirror(tab, 1.0, -1.0)
+  wait(1s)
+  expect has_spot_at(tab, 4.5, 4.5)
+  tab.pointer_up()
+  wait(15s)
+  expect not has_spot_at(tab, 4.5, 4.5) and is_middle_white(tab)
+}
+
+test "with its motor off, a spot that's held for a while stays where it's left" {
+  tab = open_page()
+  use_tool(tab, "Motor", ["B1"])
+  point_at_mirror(tab, 0.0, -2.0)
+  tab.pointer_down()
+  point_at_mirror(tab, -1.0, -2.0)
+  wait(3s)
+  tab.pointer_up()
+  wait(5s)
+  expect has_spot_at(tab, -4.5, 0.0)
+
+  // The drag wasn't also a tap, which would have switched the motor back on.
+  expect tab.name_of(segment("B1")) == "Segment B1, motor off"
+}
+
+test "two fingers hold two segments, and an interrupted touch lets both go" {
+  tab = open_page()
+  put_finger(tab, 1, 0.0, -1.0)
+  put_finger(tab, 2, 0.0, 1.0)
+  slide_finger(tab, 1, 1.0, -1.0)
+  slide_finger(tab, 2, -1.0, 1.0)
+  wait(1s)
+  expect has_spot_at(tab, 4.5, 0.0) and has_spot_at(tab, -4.5, 0.0)
+  tab.cancel_touch()
+  wait(8s)
+  expect not has_spot_at(tab, 4.5, 0.0) and not has_spot_at(tab, -4.5, 0.0)
+}
+
+test "a second finger on a held segment doesn't take it from the first" {
+  tab = open_page()
+  put_finger(tab, 1, 0.0, -1.0)
+  slide_finger(tab, 1, 1.0, -1.0)
+  put_finger(tab, 2, 0.0, -1.0)
+  slide_finger(tab, 2, -1.0, -1.0)
+  tab.finger_up(finger: 2)
+  wait(4s)
+  expect has_spot_at(tab, 4.5, 0.0) and not has_spot_at(tab, -4.5, 0.0)
+}
+
+test "a finger's tap counts once, even if it slips a little, and an interrupted one doesn't" {
+  tab = open_page()
+  tab.click("Cover")
+  tab.tap(segment("A4"))
+  expect tab.name_of(segment("A4")) == "Segment A4, covered"
+  put_finger(tab, 1, 0.0, 1.0)
+  tab.cancel_touch()
+  expect tab.name_of(segment("A4")) == "Segment A4, covered"
+  put_finger(tab, 1, 0.0, 1.0)
+  slide_finger(tab, 1, 0.1, 1.0)
+  tab.finger_up()
+  expect tab.name_of(segment("A4")) == "Segment A4"
+}
+
+test "dragging the frame shakes the whole mirror" {
+  tab = open_page()
+  point_at_mirror(tab, 2.76, 0.0)
+  tab.pointer_down()
+  point_at_mirror(tab, 1.5, 0.0)
+  tab.pointer_up()
+  wait(1s)
+  expect not is_middle_white(tab)
+}
+
+test "a tap on the hub shakes the mirror, and one outside the frame doesn't" {
+  tab = open_page()
+  tap_mirror(tab, 2.6, 2.6)
+  wait(1s)
+  expect is_middle_white(tab)
+  tap_mirror(tab, 0.0, 0.0)
+  wait(1s)
+  expect not is_middle_white(tab)
+}
