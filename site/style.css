@@ -99,3 +99,22 @@ main {
 }
 
 .hint { flex-basis: 100%; margin: 0; text-align: center; color: var(--muted-foreground) }
+
+.gauges {
+  grid-area: gauges;
+  display: grid;
+  gap: 0.5rem;
+  align-content: start;
+
+  dl { display: grid; grid-template-columns: repeat(4, 1fr); gap: 0.9rem; margin: 0 }
+}
+
+.gauge {
+  padding-bottom: 0.2rem;
+  background: linear-gradient(90deg, var(--primary) var(--filled), var(--line) 0) bottom / 100% 2px no-repeat;
+  line-height: 1.2;
+  white-space: nowrap;
+
+  dt { font-size: 0.72rem; color: var(--muted-foreground) }
+  dd { margin: 0; font-size: 0.95rem; font-variant-numeric: tabular-nums }
+}

@@ -1,4 +1,5 @@
 import site
+import ./gauges { Gauges }
 import ./mirror_view { MirrorView }
 import ./sky_view { SkyView }
 import ./toolbar { Toolbar }
@@ -17,6 +18,7 @@ view Page() {
       <MirrorView/>
       <SkyView/>
       <Toolbar/>
+      <Gauges/>
     </div>
   </main>
 }

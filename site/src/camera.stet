@@ -1,6 +1,6 @@
 // Takes the star's picture in three colors. The page runs this module as Wasm.
 import ./beams { Beam }
-import ./diffraction { Band }
+import ./diffraction { Band, Color }
 
 // The picture is this many pixels wide and high, which leaves room for a spot at its stops.
 pub const size = 432
@@ -9,7 +9,11 @@ pub const size = 432
 pub unique type Camera { red: Band, green: Band, blue: Band }
 
 export fn new_camera() -> Camera {
-  Camera { red: Band(size, 0.89), green: Band(size, 1.0), blue: Band(size, 1.12) }
+  Camera {
+    red: Band(size, Color.red.frequency),
+    green: Band(size, Color.green.frequency),
+    blue: Band(size, Color.blue.frequency),
+  }
 }
 
 // Four bytes for each pixel, which are red, green, blue and alpha. The exposure is always the same,

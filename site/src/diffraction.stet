@@ -11,6 +11,13 @@ import ./vector { Vector }
 // A tilt of 1 moves a spot by this many pixels. The finest stripes are then six pixels apart.
 pub const pixels_per_tilt = 24.0
 
+// The picture is made in three colors. Each has this many waves in one of a Pose's.
+pub table Color | frequency: F64 {
+  red           | 0.89
+  green         | 1.0
+  blue          | 1.12
+}
+
 // How many pixels a spot can be from the middle.
 const farthest_spot = (travel * pixels_per_tilt).ceil().to_int_clamped()
 
@@ -21,7 +28,6 @@ data Waves { real: List<F32>, imaginary: List<F32> }
 pub type Band {
   // The picture is this many pixels wide and high.
   size: Int,
-  // How many of this color's waves fit in one of a Pose's.
   frequency: F64,
   // The lower half of a lone hexagon's spot, large enough to fill the picture wherever it is.
   spot: List<List<F32>>,
@@ -48,6 +54,17 @@ pub fn Band.brightness(self, beams: [Beam], row: Int) -> List<F32> {
   }
 
   List.filled_by(@size, x => sum.real[x] * sum.real[x] + sum.imaginary[x] * sum.imaginary[x])
+}
+
+// How bright the very middle is, on the same scale, without making a picture.
+pub fn brightness_in_middle(beams: [Beam], frequency: F64) -> F64 {
+  var sum = Vector {}
+  for beam in beams {
+    amplitude = hexagon_amplitude(beam.pose.tilt * frequency)
+    sum += Vector.from_angle(tau * frequency * beam.pose.piston) * amplitude
+  }
+
+  sum.dot(sum)
 }
 
 // Nearly all of the page's time is spent in this loop.

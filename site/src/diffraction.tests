@@ -81,3 +81,10 @@ test "the picture agrees with adding up wavelets from all over the glass" {
     }
   }
 }
+
+test "the quick sum for the middle agrees with the picture" {
+  frequency = each(Color.all).frequency
+  beams = [beam(:a2, piston: 0.2, x: 0.5), beam(:b5, piston: -0.1, y: 0.25), beam(:c1, x: -1.5)]
+  in_picture = at(Band(picture_size, frequency), beams, 0, 0)
+  expect brightness_in_middle(beams, frequency).is_near(in_picture, 1e-4)
+}

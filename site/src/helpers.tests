@@ -50,3 +50,8 @@ pub fn use_tool(tab: BrowserTab, tool: Str, labels: [Str]) {
   for label in labels { tab.click(segment(label)) }
   wait(200ms)
 }
+
+// Sharpness, largest step, beams and motors.
+pub fn gauges(tab: BrowserTab) -> List<Text> { tab.texts(css(".gauge dd")) }
+
+pub fn status(tab: BrowserTab) -> Text { tab.texts(css(".gauges p")).join("") }

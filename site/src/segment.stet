@@ -65,6 +65,11 @@ pub fn Segment.swing(edit self, force: Pose) {
   @speed += (@pose - free) / tick_seconds
 }
 
+// About how far it's swinging to each side. This stays steady through a swing.
+pub fn Segment.swing_size(self) -> F64 {
+  (@pose - @seat).length().hypot(@speed.length() / (tau * swings_per_second(@place)))
+}
+
 // The seat gives way slowly, so a quick pull twangs back and a long one stays where it's left.
 fn Segment.follow_hand(edit self, tilt: Vector) {
   @speed.tilt = (tilt - @pose.tilt) * grip

@@ -1,0 +1,34 @@
+import test_tabs { wait }
+import ./helpers { gauges, open_page, sky_at, status, tap_mirror, use_tool }
+
+with test_tabs
+
+test "the gauges count beams and motors apart" {
+  tab = open_page()
+  expect gauges(tab) == ["100%", "0 nm", "18 of 18", "18 of 18"]
+  use_tool(tab, "Cover", ["A1", "B2", "C3"])
+  use_tool(tab, "Motor", ["A1", "C5"])
+  expect gauges(tab) == ["100%", "0 nm", "15 of 18", "16 of 18"]
+  expect status(tab) == "The light is arriving in step."
+}
+
+test "with every segment covered, the sky is dark and the page says why" {
+  tab = open_page()
+  use_tool(tab, "Cover", Place.all.map(place => place.label))
+  expect gauges(tab) == ["–", "0 nm", "0 of 18", "18 of 18"]
+  expect status(tab) == "Every segment is covered, so no starlight gets through."
+  expect sky_at(tab, 0.0, 0.0) == sky_at(tab, 8.0, -8.0) and sky_at(tab, 0.0, 0.0).r < 10
+}
+
+test "the sentence follows a flick" {
+  tab = open_page()
+  use_tool(tab, "Motor", ["C2"])
+  use_tool(tab, "Flick", ["C2"])
+  expect status(tab) == "Each swinging segment throws its own copy of the star."
+  wait(6s)
+  expect status(tab) == "One segment is out of line, and its motor is off."
+  use_tool(tab, "Motor", ["C2"])
+  expect status(tab) == "The motors are comparing edges, and closing the steps."
+  wait(8s)
+  expect status(tab) == "The light is arriving in step."
+}
