@@ -18,7 +18,7 @@ body {
 /* The two views are as large as they can be while they and their controls fit in the window. */
 main {
   --gutter: clamp(1rem, 3vw, 2.5rem);
-  --view: clamp(19rem, 100dvh - 16.5rem, 52rem);
+  --view: clamp(19rem, 100dvh - 18.5rem, 52rem);
   background: none;
   box-sizing: content-box;
   max-width: calc(2 * var(--view) + var(--gutter));
@@ -98,7 +98,14 @@ main {
   gap: 0.5rem 0.75rem;
 }
 
-.hint { flex-basis: 100%; margin: 0; text-align: center; color: var(--muted-foreground) }
+.hint {
+  flex-basis: 100%;
+  margin: 0;
+  text-align: center;
+  color: var(--muted-foreground);
+
+  .link { margin-inline-start: 0.7rem }
+}
 
 .gauges {
   grid-area: gauges;
@@ -117,4 +124,29 @@ main {
 
   dt { font-size: 0.72rem; color: var(--muted-foreground) }
   dd { margin: 0; font-size: 0.95rem; font-variant-numeric: tabular-nums }
+}
+
+.experiments {
+  display: grid;
+  grid-template-columns: repeat(4, 1fr);
+  gap: 0.75rem;
+  margin-top: 1rem;
+
+  button {
+    display: grid;
+    align-content: start;
+    gap: 0.1rem;
+    padding: 0.6rem 0.8rem;
+    border: 1px solid var(--line);
+    border-radius: 0.7rem;
+    background: rgb(24 31 56 / 0.55);
+    text-align: start;
+    white-space: normal;
+    transition: border-color 150ms;
+
+    &:hover { border-color: var(--primary) }
+  }
+
+  strong { font: 500 1.05rem var(--font-heading); color: #f8e3b0 }
+  small { line-height: 1.3; color: var(--muted-foreground) }
 }

@@ -1,7 +1,10 @@
+import icons { Icon }
 import site
+import ./experiments_view { ExperimentsView }
 import ./gauges { Gauges }
 import ./mirror_view { MirrorView }
 import ./sky_view { SkyView }
+import ./telescope
 import ./toolbar { Toolbar }
 
 const config = site.Config { base: "./", wasm: ["site/src/camera"] }
@@ -13,6 +16,11 @@ view Page() {
         <h1>"Eighteen Trembling Mirrors"</h1>
         <p>"Nobody is allowed to touch a telescope’s mirror. This one is built for it."</p>
       </hgroup>
+      <div class="row">
+        <button class="ghost" on.click={telescope.start_over()}>
+          <Icon name={icons.rotate_ccw}/><span class="wordy">"Start over"</span>
+        </button>
+      </div>
     </header>
     <div class="stage">
       <MirrorView/>
@@ -20,5 +28,6 @@ view Page() {
       <Toolbar/>
       <Gauges/>
     </div>
+    <ExperimentsView/>
   </main>
 }

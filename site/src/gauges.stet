@@ -26,7 +26,12 @@ pub view Gauges() {
       <Count name="Beams" count={telescope.beams.size}/>
       <Count name="Motors on" count={@motors_on}/>
     </dl>
-    <p class="hint" role="status">{@report.condition.sentence()}</p>
+    <p class="hint">
+      <span role="status">{@report.condition.sentence()}</span>
+      if @report.condition is :stranded(_) {
+        <button class="link" on.click={telescope.switch_all_motors(true)}>"Switch on"</button>
+      }
+    </p>
   </div>
 }
 

@@ -54,4 +54,9 @@ pub fn use_tool(tab: BrowserTab, tool: Str, labels: [Str]) {
 // Sharpness, largest step, beams and motors.
 pub fn gauges(tab: BrowserTab) -> List<Text> { tab.texts(css(".gauge dd")) }
 
-pub fn status(tab: BrowserTab) -> Text { tab.texts(css(".gauges p")).join("") }
+pub fn status(tab: BrowserTab) -> Text { tab.texts(css(".gauges [role=status]")).join("") }
+
+pub fn try_experiment(tab: BrowserTab, title: Str) {
+  tab.click(css(".experiments button", showing: title))
+  wait(200ms)
+}

@@ -5,7 +5,7 @@ import ./camera
 import ./telescope
 
 pub view SkyView() {
-  <div class="sky">
+  <div id="sky" class="sky">
     <canvas
       width={camera.size}
       height={camera.size}

@@ -1,6 +1,7 @@
 // The page's telescope, and all that a player can do to it.
 import random
 import ./beams { reflect }
+import ./experiment { Experiment }
 import ./frame { Frame }
 import ./knocks
 import ./layout { Place, segment_count }
@@ -60,4 +61,21 @@ pub fn toggle_cover(place: Place) {
 
 pub fn toggle_motor(place: Place) {
   @mirror.switch_motor(place, not @mirror.at(place).is_motor_on)
+}
+
+pub fn cover_all() { @covered = Set.of(Place.all) }
+pub fn uncover_all() { @covered = Set() }
+
+pub fn switch_all_motors(is_on: Bool) {
+  for place in Place.all { @mirror.switch_motor(place, is_on) }
+}
+
+pub fn set_up(experiment: Experiment) {
+  experiment.arrange(edit @mirror)
+  @covered = experiment.covered()
+}
+
+pub fn start_over() {
+  @mirror = Mirror()
+  uncover_all()
 }

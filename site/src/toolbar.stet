@@ -20,6 +20,20 @@ pub view Toolbar() {
     <button class="primary" on.click={telescope.shake()}>
       <Icon name={icons.vibrate}/>"Shake the frame"
     </button>
-    <p class="hint">{touch.tool.hint}</p>
+    <p class="hint">{touch.tool.hint}<AllAtOnce/></p>
   </div>
+}
+
+view AllAtOnce() {
+  match touch.tool {
+    :flick => {}
+    :cover => {
+      <button class="link" on.click={telescope.cover_all()}>"Cover all"</button>
+      <button class="link" on.click={telescope.uncover_all()}>"Uncover all"</button>
+    }
+    :motor => {
+      <button class="link" on.click={telescope.switch_all_motors(false)}>"All off"</button>
+      <button class="link" on.click={telescope.switch_all_motors(true)}>"All on"</button>
+    }
+  }
 }

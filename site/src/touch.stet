@@ -7,8 +7,8 @@ import ./vector { Vector }
 
 pub table Tool | label: Str | hint: Str {
   flick        | "Flick"    | "Tap a hexagon to flick it, or drag it and let go."
-  cover        | "Cover"    | "Tap a hexagon to cover it, and again to uncover it."
-  motor        | "Motor"    | "Tap a hexagon to switch its motor off, and again to switch it on."
+  cover        | "Cover"    | "Tap a hexagon to cover or uncover it."
+  motor        | "Motor"    | "Tap a hexagon to switch its motor."
 }
 
 // A press that strays no farther than this is still a tap.
