@@ -26,6 +26,12 @@ main {
   padding: 1.1rem 1rem 2rem;
 }
 
+.segmented {
+  background: #171e35;
+
+  [aria-pressed="true"] { background: #303a5c; color: #f8e3b0 }
+}
+
 .masthead {
   display: flex;
   align-items: center;
@@ -36,6 +42,8 @@ main {
   h1 { margin: 0; font-size: clamp(1.2rem, 3.4vw, 2rem); font-weight: 500; color: #f8e3b0 }
   p { margin: 0; color: var(--muted-foreground) }
 }
+
+.options { display: flex; align-items: center; gap: 0.25rem }
 
 .stage {
   display: grid;
@@ -87,6 +95,17 @@ main {
   overflow: hidden;
   border-radius: 1.1rem;
   box-shadow: 0 0 0 1px var(--line);
+}
+
+.sky-options {
+  position: absolute;
+  inset: auto 0.4rem 0.4rem;
+  display: flex;
+  justify-content: end;
+  gap: 0.2rem;
+
+  button { color: #aab4d4 }
+  [aria-pressed="true"] { color: var(--primary); background: rgb(38 46 71 / 0.8) }
 }
 
 .toolbar {

@@ -1,10 +1,13 @@
 // Steps and questions that the page's tests share.
 import test_tabs { BrowserTab, TestColor, css, open_tab, wait }
 
-// Ten frames a second is the fewest at which the telescope keeps real time.
+// Ten frames a second is the fewest at which the telescope keeps real time. The wind is stopped, so
+// that only the test moves the mirror.
 pub fn open_page() -> BrowserTab {
   tab = open_tab("/")
   tab.set_frame_rate(10)
+  tab.click("Still")
+  tab.click("Start over")
   wait(200ms)
   tab
 }

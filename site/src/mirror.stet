@@ -4,6 +4,7 @@ import ./motor { Reading }
 import ./pose { Pose }
 import ./segment { Knock, Segment, travel }
 import ./sensors
+import ./ticks { Tick }
 import ./vector { Vector }
 
 pub type Mirror { segments: List<Segment> }
@@ -31,7 +32,7 @@ pub fn Mirror.switch_motor(edit self, place: Place, is_on: Bool) {
 }
 
 // Lets a tick pass. `forces` has what's pushing on each segment from outside.
-pub fn Mirror.tick(edit self, forces: [Pose]) {
+pub fn Mirror.tick(edit self, forces: [Pose], seconds: Tick) {
   require forces.size == segment_count
 
   // Time alone never moves the seat of a segment whose motor is off, or switches a motor.
@@ -43,12 +44,12 @@ pub fn Mirror.tick(edit self, forces: [Pose]) {
 
   claim every place: Place { @at(place).is_motor_on == old @at(place).is_motor_on }
 
-  @run_motors()
-  for i, edit segment in @segments { segment.swing(forces[i]) }
+  @run_motors(seconds)
+  for i, edit segment in @segments { segment.swing(forces[i], seconds) }
 }
 
 // All the sensors are read before any motor moves.
-fn Mirror.run_motors(edit self) {
+fn Mirror.run_motors(edit self, seconds: Tick) {
   // A segment whose motor is off receives nothing.
   claim every place: Place {
     if not old @at(place).is_motor_on { identical(@at(place), old @at(place)) }
@@ -59,11 +60,11 @@ fn Mirror.run_motors(edit self) {
     if old @at(place).is_motor_on {
       identical(
         @at(place).seat,
-        (old @at(place).seat + motor.correction(old @readings(place))).limited_to(travel),
+        (old @at(place).seat + motor.correction(old @readings(place)) * seconds).limited_to(travel),
       )
     }
   }
 
   corrections = Place.all.map(place => motor.correction(@readings(place)))
-  for i, edit segment in @segments { segment.correct(corrections[i]) }
+  for i, edit segment in @segments { segment.correct(corrections[i] * seconds) }
 }

@@ -1,9 +1,9 @@
-import ./segment { tick_seconds }
+import ./ticks { split }
 
 const calm = List.filled(segment_count, Pose {})
 
 fn run_for(edit mirror: Mirror, seconds: F64) {
-  for _ in 0..(seconds / tick_seconds).to_int_clamped() { mirror.tick(calm) }
+  for tick in split(seconds) { mirror.tick(calm, tick) }
 }
 
 fn error_of(pose: Pose) -> F64 { max(pose.piston.abs(), pose.tilt.length()) }

@@ -13,9 +13,10 @@ const largest_gap = 0.06
 // inner ring could tow the whole mirror after it.
 const hub_weight = 4.0
 
-// The share of each gap that's closed in one tick.
-const gain = 0.025
+// How fast a motor moves, for each unit of pull.
+const gain = 3.0
 
+// The result is a speed, which is how far to move the segment in a second.
 pub fn correction(readings: [Reading]) -> Pose {
   // A motor leaves a segment alone if all its edges are flush.
   claim if readings.all(reading => reading.gap == Pose {}) { result == Pose {} }

@@ -5,10 +5,10 @@ fn step(piston: F64, faces_hub: Bool = false) -> Reading {
 }
 
 test "a motor moves toward its neighbors" {
-  expect correction([step(0.05)]).piston.is_near(0.00125, 1e-12)
-  expect correction([step(-0.05)]).piston.is_near(-0.00125, 1e-12)
+  expect correction([step(0.05)]).piston.is_near(0.15, 1e-12)
+  expect correction([step(-0.05)]).piston.is_near(-0.15, 1e-12)
   fold = Reading { gap: Pose { tilt: Vector { y: 0.05 } }, faces_hub: false }
-  expect correction([fold]).tilt.y.is_near(0.00125, 1e-12)
+  expect correction([fold]).tilt.y.is_near(0.15, 1e-12)
 }
 
 test "two neighbors that agree outvote a wild one" {

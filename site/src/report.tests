@@ -1,6 +1,7 @@
 import ./beams { reflect }
 import ./layout { segment_count }
 import ./segment { Knock }
+import ./ticks
 import ./vector { Vector }
 
 fn flat_except(place: Place, pose: Pose) -> List<Pose> {
@@ -28,24 +29,24 @@ test "the largest step is at the highest corner that has a neighbor" {
   expect largest_step(flat_except(:a1, Pose { tilt: Vector { x: 1.0 } })).is_near(577.35, 0.01)
 }
 
-fn condition_after(edit mirror: Mirror, ticks: Int) -> Condition {
-  for _ in 0..ticks { mirror.tick(List.filled(segment_count, Pose {})) }
+fn condition_after(edit mirror: Mirror, seconds: F64) -> Condition {
+  for tick in ticks.split(seconds) { mirror.tick(List.filled(segment_count, Pose {}), tick) }
   Report.of(mirror, reflect(mirror.poses(), Set())).condition
 }
 
 test "the condition follows a segment from a knock until it's home" {
   var mirror = Mirror()
-  expect condition_after(edit mirror, 0) == :sharp
+  expect condition_after(edit mirror, 0.0) == :sharp
   mirror.switch_motor(:b3, false)
-  expect condition_after(edit mirror, 0) == :sharp
+  expect condition_after(edit mirror, 0.0) == :sharp
   mirror.knock(:b3, Knock { kick: Pose {}, slip: Pose { tilt: Vector { y: 3.0 } } })
-  expect condition_after(edit mirror, 1) == :dancing
-  expect condition_after(edit mirror, 1200) == :stranded(1)
+  expect condition_after(edit mirror, 0.01) == :dancing
+  expect condition_after(edit mirror, 10.0) == :stranded(1)
   mirror.switch_motor(:b3, true)
-  expect condition_after(edit mirror, 1) == :gathering
-  expect condition_after(edit mirror, 1200) == :sharp
+  expect condition_after(edit mirror, 0.01) == :gathering
+  expect condition_after(edit mirror, 10.0) == :sharp
   mirror.hold(:a1, Vector {})
-  expect condition_after(edit mirror, 0) == :held
+  expect condition_after(edit mirror, 0.0) == :held
 }
 
 expect Report.of(Mirror(), []) == Report { sharpness: none, largest_step: 0.0, condition: :dark }

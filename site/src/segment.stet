@@ -3,10 +3,8 @@
 import math { tau }
 import ./layout { Place, segment_count }
 import ./pose { Pose }
+import ./ticks { Tick }
 import ./vector { Vector }
-
-// Time passes in ticks of this many seconds, whatever the screen's rate.
-pub const tick_seconds = 1.0 / 120.0
 
 // Stops keep a segment within this piston and tilt, so that its spot never leaves the picture.
 pub const travel = 7.5
@@ -53,16 +51,16 @@ pub fn Segment.correct(edit self, correction: Pose) {
 }
 
 // Lets the segment swing for a tick, while `force` pushes on it.
-pub fn Segment.swing(edit self, force: Pose) {
+pub fn Segment.swing(edit self, force: Pose, seconds: Tick) {
   claim if @hand is none { identical(@seat, old @seat) }
 
-  @speed += (@spring_force() + force - @speed * friction) * tick_seconds
-  if @hand is some(tilt) { @follow_hand(tilt) }
+  @speed += (@spring_force() + force - @speed * friction) * seconds
+  if @hand is some(tilt) { @follow_hand(tilt, seconds) }
 
   // Hitting a stop takes away whatever speed would have gone through it.
-  free = @pose + @speed * tick_seconds
+  free = @pose + @speed * seconds
   @pose = free.limited_to(travel)
-  @speed += (@pose - free) / tick_seconds
+  @speed += (@pose - free) / seconds
 }
 
 // About how far it's swinging to each side. This stays steady through a swing.
@@ -71,9 +69,9 @@ pub fn Segment.swing_size(self) -> F64 {
 }
 
 // The seat gives way slowly, so a quick pull twangs back and a long one stays where it's left.
-fn Segment.follow_hand(edit self, tilt: Vector) {
+fn Segment.follow_hand(edit self, tilt: Vector, seconds: Tick) {
   @speed.tilt = (tilt - @pose.tilt) * grip
-  @seat.tilt += (@pose.tilt - @seat.tilt) * (creep * tick_seconds)
+  @seat.tilt += (@pose.tilt - @seat.tilt) * (creep * seconds)
 }
 
 // The springs are stiffer one way than the other, which makes a spot swing in loops.

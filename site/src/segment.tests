@@ -1,14 +1,16 @@
+import ./ticks { split }
+
 const right = Pose { tilt: Vector { x: 1.0 } }
 
 fn swing_for(edit segment: Segment, seconds: F64) {
-  for _ in 0..(seconds / tick_seconds).to_int_clamped() { segment.swing(Pose {}) }
+  for tick in split(seconds) { segment.swing(Pose {}, tick) }
 }
 
 test "a kicked segment swings to both sides, and comes to rest where it began" (place: Place) {
   var segment = Segment(place), tilts = List<F64>()
   segment.knock(Knock { kick: right * 20.0 })
-  for _ in 0..240 {
-    segment.swing(Pose {})
+  for tick in split(2.0) {
+    segment.swing(Pose {}, tick)
     tilts.push(segment.pose.tilt.x)
   }
 
@@ -29,8 +31,8 @@ test "no knock takes a segment past its stops" (x: i16, y: i16, piston: i16) {
   var segment = Segment(:c2)
   push = Pose { piston: F64(piston), tilt: Vector { x: F64(x), y: F64(y) } }
   segment.knock(Knock { kick: push, slip: push })
-  for _ in 0..120 {
-    segment.swing(Pose {})
+  for tick in split(1.0) {
+    segment.swing(Pose {}, tick)
     expect segment.pose.tilt.length() < travel + 1e-9 and segment.pose.piston.abs() <= travel
   }
 }

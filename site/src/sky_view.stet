@@ -1,7 +1,9 @@
 // The view of the star.
 import browser
+import icons { Icon }
 import ./beams { Beam }
 import ./camera
+import ./settings
 import ./telescope
 
 pub view SkyView() {
@@ -13,6 +15,11 @@ pub view SkyView() {
       aria-label="The star, as the mirror shows it"
       on.mount={await film(element)}
     ></canvas>
+    <div class="sky-options">
+      <button class="ghost small" aria-pressed={settings.is_slow} on.click={settings.toggle_slow()}>
+        <Icon name={icons.snail}/>"Slow"
+      </button>
+    </div>
   </div>
 }
 

@@ -4,14 +4,16 @@ import ./beams { reflect }
 import ./experiment { Experiment }
 import ./frame { Frame }
 import ./knocks
-import ./layout { Place, segment_count }
+import ./layout { Place }
 import ./mirror { Mirror }
-import ./pose { Pose }
-import ./segment { tick_seconds }
+import ./settings
+import ./ticks
 import ./vector { Vector }
 
 // A hidden tab gets no frames, so a longer gap between two counts as this many seconds.
 const longest_frame = 0.1
+
+const slowdown = 5.0
 
 pub var mirror = Mirror()
 pub var covered = Set<Place>()
@@ -22,15 +24,15 @@ var rng = random.new(Random.below(1_000_000_000))
 pub live beams = reflect(@mirror.poses(), @covered)
 
 task keep_time {
-  var last_frame = await Window.next_frame(), seconds_owed = 0.0
+  var last_frame = await Window.next_frame(), time = 0.0
   loop {
     now = await Window.next_frame()
-    seconds_owed += min((now - last_frame) / 1000.0, longest_frame)
+    seconds = min((now - last_frame) / 1000.0, longest_frame)
     last_frame = now
-    while seconds_owed >= tick_seconds {
-      @mirror.tick(List.filled(segment_count, Pose {}))
-      @frame.tick()
-      seconds_owed -= tick_seconds
+    for tick in ticks.split(if settings.is_slow { seconds / slowdown } else { seconds }) {
+      @mirror.tick(settings.wind.forces(time), tick)
+      @frame.tick(tick)
+      time += tick
     }
   }
 }
