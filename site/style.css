@@ -97,6 +97,22 @@ main {
   box-shadow: 0 0 0 1px var(--line);
 }
 
+.marker {
+  position: absolute;
+  display: grid;
+  place-items: center;
+  aspect-ratio: 1;
+  translate: -50% -50%;
+  border-radius: 50%;
+  font-size: 0.72rem;
+  font-weight: 700;
+  color: #2b1703;
+  text-shadow: 0 0 3px #ffd98f;
+  pointer-events: none;
+
+  &.in-hand { outline: 1px solid rgb(255 255 255 / 0.7) }
+}
+
 .sky-options {
   position: absolute;
   inset: auto 0.4rem 0.4rem;

@@ -2,6 +2,7 @@ import ./pose { Pose }
 
 const picture_size = 96
 const middle = 48
+const pixels_per_tilt = 24.0
 
 fn beam(place: Place, piston: F64 = 0.0, x: F64 = 0.0, y: F64 = 0.0) -> Beam {
   Beam { place, pose: Pose { piston, tilt: Vector { x, y } } }
@@ -13,7 +14,7 @@ fn at(band: Band, beams: [Beam], x: Int, y: Int) -> F64 {
 }
 
 test "a lone beam makes one spot, which its tilt moves" {
-  band = Band(picture_size, 1.0)
+  band = Band(picture_size, pixels_per_tilt, 1.0)
   beams = [beam(:c4, piston: 0.3, x: 1.0, y: -0.5)]
   expect at(band, beams, 24, -12).is_near(1.0, 1e-5)
   expect at(band, beams, -24, 12) < 0.02
@@ -21,11 +22,12 @@ test "a lone beam makes one spot, which its tilt moves" {
 }
 
 test "eighteen beams in line are eighteen squared times as bright as one" {
-  expect at(Band(picture_size, 1.0), Place.all.map(place => beam(place)), 0, 0).is_near(324.0, 0.01)
+  expect at(Band(picture_size, pixels_per_tilt, 1.0), Place.all.map(place => beam(place)), 0, 0)
+    .is_near(324.0, 0.01)
 }
 
 test "two segments that are four widths apart make stripes that are six pixels apart" {
-  band = Band(picture_size, 1.0)
+  band = Band(picture_size, pixels_per_tilt, 1.0)
   pair = [beam(:b1), beam(:b4)]
   expect at(band, pair, 0, 0).is_near(4.0, 1e-5)
   expect at(band, pair, 0, 3) < 1e-5 and at(band, pair, 0, 9) < 1e-5
@@ -36,7 +38,7 @@ test "two segments that are four widths apart make stripes that are six pixels a
 }
 
 test "a spot can be drawn at each end of its travel" {
-  band = Band(picture_size, 1.0)
+  band = Band(picture_size, pixels_per_tilt, 1.0)
   tilt = each(-travel, travel)
   beams = [beam(:a1, x: tilt), beam(:a2, y: tilt)]
   expect band.brightness(beams, 0).size == picture_size
@@ -65,7 +67,7 @@ fn points_in_hexagon() -> List<Vector> {
 
 test "the picture agrees with adding up wavelets from all over the glass" {
   frequency = each(0.85, 1.15)
-  band = Band(picture_size, frequency)
+  band = Band(picture_size, pixels_per_tilt, frequency)
   beams = [
     beam(:a2, piston: 0.2, x: 0.5, y: -0.25),
     beam(:b5, piston: -0.35, x: -0.75, y: 0.5),
@@ -85,6 +87,6 @@ test "the picture agrees with adding up wavelets from all over the glass" {
 test "the quick sum for the middle agrees with the picture" {
   frequency = each(Color.all).frequency
   beams = [beam(:a2, piston: 0.2, x: 0.5), beam(:b5, piston: -0.1, y: 0.25), beam(:c1, x: -1.5)]
-  in_picture = at(Band(picture_size, frequency), beams, 0, 0)
+  in_picture = at(Band(picture_size, pixels_per_tilt, frequency), beams, 0, 0)
   expect brightness_in_middle(beams, frequency).is_near(in_picture, 1e-4)
 }

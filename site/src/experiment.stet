@@ -1,4 +1,5 @@
 // Ready-made things to try.
+import ./camera { Lens }
 import ./layout { Place }
 import ./mirror { Mirror }
 import ./pose { Pose }
@@ -39,6 +40,11 @@ fn Experiment.covers(self, place: Place) -> Bool {
     :two_mirrors => place != :a3 and place != :a6
     :big_dipper => not dipper.any(star => star.0 == place)
   }
+}
+
+pub table best_lens(experiment: Experiment) -> Lens {
+  :eighteen_stars or :big_dipper => :wide
+  :two_mirrors or :out_of_step   => :close
 }
 
 pub fn Experiment.covered(self) -> Set<Place> { Set.of(Place.all.filter(place => @covers(place))) }

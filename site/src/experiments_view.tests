@@ -1,6 +1,7 @@
 import test_tabs { wait }
 import ./helpers {
-  gauges, has_spot_at, is_middle_white, open_page, sky_at, status, try_experiment, use_tool,
+  gauges, has_spot_at, is_middle_white, leave_close_up, open_page, sky_at, status, try_experiment,
+  use_tool,
 }
 import ./layout { Place }
 
@@ -27,6 +28,7 @@ test "eighteen stars stand in the mirror's own pattern, until the motors gather 
 test "two mirrors make stripes" {
   tab = open_page()
   try_experiment(tab, "Two mirrors")
+  leave_close_up(tab)
   expect gauges(tab)[2..] == ["2 of 18", "18 of 18"]
   dark = sky_at(tab, 0.217, 0.125).r
   expect dark < 100 and has_spot_at(tab, 0.433, 0.25) and has_spot_at(tab, -0.125, 0.217)
@@ -35,6 +37,7 @@ test "two mirrors make stripes" {
 test "segments that are out of step spoil the point, though every spot is in the middle" {
   tab = open_page()
   try_experiment(tab, "Out of step")
+  leave_close_up(tab)
   wait(8s)
   expect not is_middle_white(tab) and gauges(tab)[2..] == ["18 of 18", "0 of 18"]
 }

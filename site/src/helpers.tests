@@ -63,3 +63,9 @@ pub fn try_experiment(tab: BrowserTab, title: Str) {
   tab.click(css(".experiments button", showing: title))
   wait(200ms)
 }
+
+pub fn leave_close_up(tab: BrowserTab) {
+  expect tab.attribute("Close-up", "aria-pressed") == "true"
+  tab.click("Close-up")
+  wait(200ms)
+}

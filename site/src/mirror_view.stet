@@ -14,7 +14,11 @@ pub view MirrorView() {
     role="group"
     aria-label="The mirror"
     on.pointerdown={if event.button == 0 { touch.press(event.id, point_of(event)) }}
-    on.pointermove={touch.move(event.id, point_of(event))}
+    on.pointermove={
+      if not event.touch { touch.hover(point_of(event)) }
+      touch.move(event.id, point_of(event))
+    }
+    on.pointerleave={touch.hover(none)}
     on.pointerup={touch.lift(event.id)}
     on.pointercancel={touch.cancel(event.id)}
   >

@@ -2,38 +2,72 @@
 import browser
 import icons { Icon }
 import ./beams { Beam }
-import ./camera
+import ./camera { Lens }
 import ./settings
 import ./telescope
+import ./touch
 
 pub view SkyView() {
   <div id="sky" class="sky">
-    <canvas
-      width={camera.size}
-      height={camera.size}
-      role="img"
-      aria-label="The star, as the mirror shows it"
-      on.mount={await film(element)}
-    ></canvas>
+    <Film key={settings.lens} lens={settings.lens}/>
+    for beam in telescope.beams key beam.place { <Marker beam={beam}/> }
     <div class="sky-options">
-      <button class="ghost small" aria-pressed={settings.is_slow} on.click={settings.toggle_slow()}>
+      <Toggle is_on={settings.shows_names} on.click={settings.toggle_names()}>
+        <Icon name={icons.tag}/>"Names"
+      </Toggle>
+      <Toggle is_on={settings.lens == :close} on.click={settings.toggle_lens()}>
+        <Icon name={icons.zoom_in}/>"Close-up"
+      </Toggle>
+      <Toggle is_on={settings.is_slow} on.click={settings.toggle_slow()}>
         <Icon name={icons.snail}/>"Slow"
-      </button>
+      </Toggle>
     </div>
   </div>
 }
 
-fn film(canvas: HTMLCanvasElement) {
+view Toggle(is_on: Bool, children: view(), ...button) {
+  <button class="ghost small" aria-pressed={is_on} ...>children()</button>
+}
+
+view Film(lens: Lens) {
+  <canvas
+    width={camera.size}
+    height={camera.size}
+    role="img"
+    aria-label="The star, as the mirror shows it"
+    on.mount={await film(element, lens)}
+  ></canvas>
+}
+
+fn film(canvas: HTMLCanvasElement, lens: Lens) {
   pen = canvas.get_context("2d", alpha: false) else return
-  sensor = camera.new_camera()
+  tables = camera.new_camera(lens)
   var shown: List<Beam>? = none
   loop {
     if shown != telescope.beams {
       shown = telescope.beams
-      pixels = camera.expose(sensor, telescope.beams)
-      pen.put_image_data(ImageData(pixels, camera.size), 0, 0)
+      pen.put_image_data(ImageData(camera.expose(tables, telescope.beams), camera.size), 0, 0)
     }
 
     _ = await Window.next_frame()
+  }
+}
+
+// Shows whose spot this is. The crowd in the middle isn't marked, since that would hide the star.
+view Marker(beam: Beam) {
+  live percent_per_tilt = 100.0 * settings.lens.pixels_per_tilt / F64(camera.size)
+  live is_in_hand = touch.in_hand.has(beam.place)
+  live is_apart = beam.pose.tilt.length() > 1.0
+
+  if @is_apart and (@is_in_hand or settings.shows_names) {
+    <span
+      class="marker"
+      class.in-hand={@is_in_hand}
+      style.left="{50.0 + beam.pose.tilt.x * @percent_per_tilt}%"
+      style.top="{50.0 + beam.pose.tilt.y * @percent_per_tilt}%"
+      style.width="{2.3 * @percent_per_tilt}%"
+    >
+      {beam.place.label}
+    </span>
   }
 }

@@ -1,7 +1,7 @@
 // The page's telescope, and all that a player can do to it.
 import random
 import ./beams { reflect }
-import ./experiment { Experiment }
+import ./experiment { Experiment, best_lens }
 import ./frame { Frame }
 import ./knocks
 import ./layout { Place }
@@ -75,9 +75,11 @@ pub fn switch_all_motors(is_on: Bool) {
 pub fn set_up(experiment: Experiment) {
   experiment.arrange(edit @mirror)
   @covered = experiment.covered()
+  settings.set_lens(best_lens(experiment))
 }
 
 pub fn start_over() {
   @mirror = Mirror()
   uncover_all()
+  settings.set_lens(:wide)
 }

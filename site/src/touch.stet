@@ -33,6 +33,20 @@ pub var tool = Tool.flick
 // The keys are the pointers' ids.
 var grips = Map<Int, Grip>()
 
+// The segment that a mouse is over.
+var hovered: Place? = none
+
+// The segments whose spots are picked out in the sky.
+pub live in_hand = if @grips.is_empty() {
+  Place.all.filter(place => @hovered == place)
+} else {
+  @grips.values().filter_map(grip => grip.place)
+}
+
+pub fn hover(point: Vector?) {
+  @hovered = if point is some(at) { layout.place_at(at) } else { none }
+}
+
 pub fn choose(choice: Tool) { @tool = choice }
 
 // `offset` is where the tap landed, from the segment's center.

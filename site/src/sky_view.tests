@@ -1,0 +1,40 @@
+import test_tabs { BrowserTab, css, wait }
+import ./helpers { has_spot_at, open_page, point_at_mirror, sky_at, try_experiment, use_tool }
+
+with test_tabs
+
+// Where a marker's middle is, as a tilt in the wide view.
+fn marker_at(tab: BrowserTab, label: Str) -> (F64, F64) {
+  sky = tab.bounding_box(css(".sky"))
+  box = tab.bounding_box(css(".marker", text: label))
+  x = (box.x + box.width / 2.0 - sky.x) / sky.width
+  y = (box.y + box.height / 2.0 - sky.y) / sky.height
+  ((18.0 * x - 9.0).round_to(1), (18.0 * y - 9.0).round_to(1))
+}
+
+test "each name is on its own spot, and goes when that's covered" {
+  tab = open_page()
+  try_experiment(tab, "The Big Dipper")
+  wait(10s)
+  expect tab.count(css(".marker")) == 0
+  point_at_mirror(tab, -1.732, -1.0)
+  expect tab.texts(css(".marker")) == ["B6"]
+
+  tab.click("Names")
+  expect tab.texts(css(".marker")) == ["A1", "A2", "A3", "B2", "B3", "B6", "C6"]
+  expect marker_at(tab, "B3") == (5.7, 1.5) and marker_at(tab, "C6") == (-4.5, -2.0)
+  use_tool(tab, "Cover", ["A2"])
+  expect tab.texts(css(".marker")) == ["A1", "A3", "B2", "B3", "B6", "C6"]
+}
+
+// The first dark stripe is at (0.217, 0.125) in the wide view, and the next bright one twice as
+// far.
+test "the close-up spreads the stripes by eight thirds, and can be undone" {
+  tab = open_page()
+  try_experiment(tab, "Two mirrors")
+  expect sky_at(tab, 0.577, 0.333).r < 100 and has_spot_at(tab, 1.155, 0.667)
+  expect has_spot_at(tab, 0.217, 0.125)
+  tab.click("Close-up")
+  wait(200ms)
+  expect sky_at(tab, 0.217, 0.125).r < 100
+}
