@@ -185,3 +185,13 @@ main {
   strong { font: 500 1.05rem var(--font-heading); color: #f8e3b0 }
   small { line-height: 1.3; color: var(--muted-foreground) }
 }
+
+.about {
+  width: min(42rem, 100% - 2rem);
+  max-width: none;
+  border: 1px solid var(--line);
+  background: #11172b;
+
+  h2 { font-size: 1.5rem; font-weight: 500; color: #f8e3b0; outline: none }
+  strong { color: #f8e3b0 }
+}

@@ -1,4 +1,5 @@
 import site
+import ./commands
 import ./experiments_view { ExperimentsView }
 import ./gauges { Gauges }
 import ./masthead { Masthead }
@@ -9,7 +10,7 @@ import ./toolbar { Toolbar }
 const config = site.Config { base: "./", wasm: ["site/src/camera"] }
 
 view Page() {
-  <main class="dark">
+  <main class="dark" on.keydown={commands.press(event)}>
     <Masthead/>
     <div class="stage">
       <MirrorView/>

@@ -1,10 +1,13 @@
 // The title, and the controls that apply to the whole page.
 import icons { Icon }
+import ./about { About }
 import ./settings
 import ./telescope
 import ./wind { Wind }
 
 pub view Masthead() {
+  var is_about_open = false
+
   <header class="masthead">
     <hgroup>
       <h1>"Eighteen Trembling Mirrors"</h1>
@@ -21,6 +24,10 @@ pub view Masthead() {
       <button class="ghost" on.click={telescope.start_over()}>
         <Icon name={icons.rotate_ccw}/>"Start over"
       </button>
+      <button class="ghost" on.click={@is_about_open = true}>
+        <Icon name={icons.info}/>"How it works"
+      </button>
     </div>
   </header>
+  if @is_about_open { <About on.close={@is_about_open = false}/> }
 }

@@ -1,0 +1,36 @@
+// The dialog that explains what the player is seeing.
+import widgets/dialog
+import widgets/shortcuts
+import ./commands
+
+pub view About(on.close) {
+  <dialog.Dialog class="about" aria-label="How it works" on.close={on.close()}>
+    <h2 tabindex="-1" autofocus>"How it works"</h2>
+    <p>
+      <strong>"One beam each. "</strong>
+      "Every uncovered hexagon reflects its own copy of the star. Tilt it and that copy moves. "
+      "Cover it and that copy goes."
+    </p>
+    <p>
+      <strong>"Stripes. "</strong>
+      "Light is a wave, so where two copies overlap they add up in some places and cancel in "
+      "others. The farther apart the two hexagons are, the finer the stripes. When all eighteen "
+      "arrive in step, the stripes cancel almost everywhere, and leave a point with six spikes."
+    </p>
+    <p>
+      <strong>"Motors. "</strong>
+      "A knock makes a hexagon’s mount slip, and its springs can’t undo that. Each lamp is a sensor "
+      "that compares the two sides of an edge, and is green when they’re flush. A motor sees only "
+      "the sensors round its own hexagon, and never the star. The hub in the middle doesn’t move, "
+      "so in the end they all line up with that."
+    </p>
+    <p>
+      <strong>"What’s real. "</strong>
+      "The layout and the names are the James Webb Space Telescope’s, and the star is worked out "
+      "from the waves, in false color. But Webb lines up its mirror from pictures of a star. It’s "
+      "the Keck telescopes that use edge sensors, and nobody’s springs are this soft."
+    </p>
+    <shortcuts.Sheet commands={commands.all}/>
+    <footer><button class="primary" on.click={on.close()}>"Back to the mirror"</button></footer>
+  </dialog.Dialog>
+}
