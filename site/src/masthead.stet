@@ -1,6 +1,7 @@
 // The title, and the controls that apply to the whole page.
 import icons { Icon }
 import ./about { About }
+import ./chimes
 import ./settings
 import ./telescope
 import ./wind { Wind }
@@ -21,6 +22,9 @@ pub view Masthead() {
           </button>
         }
       </div>
+      <button class="ghost" aria-pressed={chimes.is_on} on.click={chimes.toggle()}>
+        <Icon name={if chimes.is_on { icons.volume_2 } else { icons.volume_x }}/>"Sound"
+      </button>
       <button class="ghost" on.click={telescope.start_over()}>
         <Icon name={icons.rotate_ccw}/>"Start over"
       </button>

@@ -1,6 +1,7 @@
 // The page's telescope, and all that a player can do to it.
 import random
 import ./beams { reflect }
+import ./chimes
 import ./experiment { Experiment, best_lens }
 import ./frame { Frame }
 import ./knocks
@@ -37,7 +38,10 @@ task keep_time {
   }
 }
 
-pub fn shake() { shove(knocks.random_direction(edit @rng)) }
+pub fn shake() {
+  shove(knocks.random_direction(edit @rng))
+  chimes.jangle()
+}
 
 pub fn shove(push: Vector) {
   @frame.shove(push)
@@ -55,6 +59,7 @@ pub fn flick(place: Place, offset: Vector) {
   }
 
   knocks.flick(edit @mirror, place, direction, edit @rng)
+  chimes.ring(place)
 }
 
 pub fn toggle_cover(place: Place) {

@@ -1,5 +1,6 @@
 // What a touch on the mirror does. Each finger has a grip of its own, and all points are in widths
 // of a segment from the hub.
+import ./chimes
 import ./layout { Place }
 import ./segment { travel }
 import ./telescope
@@ -90,11 +91,11 @@ pub fn move(pointer: Int, point: Vector) {
 pub fn lift(pointer: Int) {
   grip = @grips.get(pointer) else return
   cancel(pointer)
-  if grip.is_drag { return }
-  if grip.place is some(place) {
-    tap(place, grip.start - place.center())
-  } else {
-    telescope.shake()
+  match (grip.place, grip.is_drag) {
+    (some(place), false) => tap(place, grip.start - place.center())
+    (some(place), true) => chimes.ring(place)
+    (none, false) => telescope.shake()
+    (none, true) => chimes.jangle()
   }
 }
 
