@@ -5,6 +5,7 @@
 :root {
   --font-heading: "Iowan Old Style", "Palatino Linotype", Palatino, Georgia, "Liberation Serif", serif;
   --night: #070a15;
+  --cream: #f8e3b0;
   --line: #262e47;
   color-scheme: dark;
 }
@@ -18,7 +19,7 @@ body {
 /* The two views are as large as they can be while they and their controls fit in the window. */
 main {
   --gutter: clamp(1rem, 3vw, 2.5rem);
-  --view: clamp(19rem, 100dvh - 18.5rem, 52rem);
+  --view: clamp(min(28rem, 100dvh - 5rem), 100dvh - 18.5rem, 52rem);
   background: none;
   box-sizing: content-box;
   max-width: calc(2 * var(--view) + var(--gutter));
@@ -29,21 +30,32 @@ main {
 .segmented {
   background: #171e35;
 
-  [aria-pressed="true"] { background: #303a5c; color: #f8e3b0 }
+  [aria-pressed="true"] { background: #303a5c; color: var(--cream) }
 }
 
 .masthead {
   display: flex;
   align-items: center;
+  flex-wrap: wrap;
   justify-content: space-between;
-  gap: 1rem;
+  gap: 0.25rem 1rem;
   margin-bottom: 0.9rem;
 
-  h1 { margin: 0; font-size: clamp(1.2rem, 3.4vw, 2rem); font-weight: 500; color: #f8e3b0 }
+  h1 { margin: 0; font-size: clamp(1.2rem, 3.4vw, 2rem); font-weight: 500; color: var(--cream) }
   p { margin: 0; color: var(--muted-foreground) }
 }
 
-.options { display: flex; align-items: center; gap: 0.25rem }
+.options {
+  display: flex;
+  flex-wrap: wrap;
+  align-items: center;
+  justify-content: center;
+  gap: 0.25rem 0;
+
+  .segmented { margin-inline-end: 0.4rem }
+  .ghost { padding-inline: 0.55rem }
+  .ghost[aria-pressed="true"] { color: var(--primary); background: none }
+}
 
 .stage {
   display: grid;
@@ -120,7 +132,7 @@ main {
   justify-content: end;
   gap: 0.2rem;
 
-  button { color: #aab4d4 }
+  button { color: #b9c2de; background: rgb(7 10 21 / 0.6) }
   [aria-pressed="true"] { color: var(--primary); background: rgb(38 46 71 / 0.8) }
 }
 
@@ -163,7 +175,7 @@ main {
 
 .experiments {
   display: grid;
-  grid-template-columns: repeat(4, 1fr);
+  grid-template-columns: repeat(auto-fit, minmax(9.5rem, 1fr));
   gap: 0.75rem;
   margin-top: 1rem;
 
@@ -182,7 +194,7 @@ main {
     &:hover { border-color: var(--primary) }
   }
 
-  strong { font: 500 1.05rem var(--font-heading); color: #f8e3b0 }
+  strong { font: 500 1.05rem var(--font-heading); color: var(--cream) }
   small { line-height: 1.3; color: var(--muted-foreground) }
 }
 
@@ -192,6 +204,52 @@ main {
   border: 1px solid var(--line);
   background: #11172b;
 
-  h2 { font-size: 1.5rem; font-weight: 500; color: #f8e3b0; outline: none }
-  strong { color: #f8e3b0 }
+  h2 { font: 500 1.6rem var(--font-heading); color: var(--cream); outline: none }
+  p { color: var(--foreground) }
+  dl { display: grid; grid-template-columns: repeat(auto-fit, minmax(14rem, 1fr)); column-gap: 2rem }
+  strong { color: var(--cream) }
+}
+
+/* In an upright window the star goes above the mirror, where a hand doesn't hide it. */
+@media (max-width: 36rem), (orientation: portrait) {
+  main {
+    --view: max(16rem, (100dvh - 8rem) / 2);
+    display: flex;
+    flex-direction: column;
+    gap: 0.4rem;
+    max-width: 40rem;
+    padding: 0.5rem 0.75rem 2rem;
+  }
+
+  .masthead, .stage { display: contents }
+  .masthead hgroup { text-align: center }
+  .masthead p { display: none }
+
+  .sky, .mirror { width: min(100%, var(--view)); margin-inline: auto }
+  .mirror, .toolbar, .gauges, .experiments { order: 1 }
+  .options { order: 2; margin-top: 0.75rem }
+
+  .toolbar { column-gap: 0.4rem }
+  .toolbar button:not(.link) { padding-inline: 0.55rem }
+  .gauges { margin-top: 0.5rem }
+
+  /* The sentence may take two lines, and shouldn't move the buttons below it when it does. */
+  .gauges .hint { min-height: 2lh }
+  .experiments { margin-top: 0 }
+}
+
+@media (max-width: 30rem) {
+  .toolbar .segmented svg { display: none }
+}
+
+/* On a phone that's on its side, the views come before everything else. */
+@media (orientation: landscape) and (max-height: 32rem) {
+  main { display: flex; flex-direction: column; gap: 0.4rem; padding-top: 0.4rem }
+
+  .masthead { display: contents }
+  .masthead h1 { font-size: 1.2rem }
+  .masthead p, .toolbar .segmented svg { display: none }
+  .options { order: 1; margin-top: 0.75rem }
+  .toolbar { column-gap: 0.4rem }
+  .toolbar button:not(.link) { padding-inline: 0.5rem }
 }

@@ -10,7 +10,7 @@ pub table Experiment | title: Str       | description: Str {
   eighteen_stars     | "Eighteen stars" | "Webb’s first pictures showed one star eighteen times. Then the motors went to work."
   two_mirrors        | "Two mirrors"    | "Two beams make stripes. Uncover a third, or try a pair that’s farther apart."
   out_of_step        | "Out of step"    | "Every spot is on target, but the steps between segments break the point into specks."
-  big_dipper         | "The Big Dipper" | "Seven motors are off. Drag a hexagon and hold it to draw your own constellation."
+  big_dipper         | "The Big Dipper" | "Seven spots, parked with their motors off. Drag and hold a hexagon to move one."
 }
 
 // From the end of the handle to the lip of the bowl.

@@ -83,13 +83,13 @@ fn draw_cover(pen: CanvasRenderingContext2D, center: Vector, scale: F64) {
 
 // The gear turns only as its motor works.
 fn draw_gear(pen: CanvasRenderingContext2D, center: Vector, angle: F64, ink: Str) {
-  trace_circle(pen, center, 0.045)
-  for tooth in 0..6 {
-    way = Vector.from_angle(angle + F64(tooth) * tau / 6.0)
-    trace_line(pen, center + way * 0.055, center + way * 0.072)
+  trace_circle(pen, center, 0.048)
+  for tooth in 0..8 {
+    way = Vector.from_angle(angle + F64(tooth) * tau / 8.0)
+    trace_line(pen, center + way * 0.055, center + way * 0.074)
   }
 
-  stroke(pen, ink, 0.026)
+  stroke(pen, ink, 0.025)
 }
 
 fn draw_stop_sign(pen: CanvasRenderingContext2D, center: Vector) {
