@@ -2,7 +2,7 @@
 import ./layout { Place, segment_count }
 import ./motor { Reading }
 import ./pose { Pose }
-import ./segment { Knock, Segment, travel }
+import ./segment { Knock, Segment }
 import ./sensors
 import ./ticks { Tick }
 import ./vector { Vector }
@@ -35,6 +35,28 @@ pub fn Mirror.switch_motor(edit self, place: Place, is_on: Bool) {
 pub fn Mirror.tick(edit self, forces: [Pose], seconds: Tick) {
   require forces.size == segment_count
 
+  // A segment whose motor is off does just what it would do with no motors anywhere.
+  claim every place: Place {
+    if not old @at(place).is_motor_on {
+      identical(@at(place), swung(old @at(place), forces[Int(place)], seconds))
+    }
+  }
+
+  // Each of the others is first moved by what its own edges' readings call for, and by nothing
+  // else.
+  claim every place: Place {
+    if old @at(place).is_motor_on {
+      identical(
+        @at(place),
+        swung(
+          corrected(old @at(place), motor.correction(old @readings(place)) * seconds),
+          forces[Int(place)],
+          seconds,
+        ),
+      )
+    }
+  }
+
   // Time alone never moves the seat of a segment whose motor is off, or switches a motor.
   claim every place: Place {
     if not old @at(place).is_motor_on and old @at(place).hand is none {
@@ -44,27 +66,21 @@ pub fn Mirror.tick(edit self, forces: [Pose], seconds: Tick) {
 
   claim every place: Place { @at(place).is_motor_on == old @at(place).is_motor_on }
 
-  @run_motors(seconds)
-  for i, edit segment in @segments { segment.swing(forces[i], seconds) }
+  // All the sensors are read before any motor moves.
+  corrections = Place.all.map(place => motor.correction(@readings(place)) * seconds)
+  for i, edit segment in @segments {
+    segment.correct(corrections[i])
+    segment.swing(forces[i], seconds)
+  }
 }
 
-// All the sensors are read before any motor moves.
-fn Mirror.run_motors(edit self, seconds: Tick) {
-  // A segment whose motor is off receives nothing.
-  claim every place: Place {
-    if not old @at(place).is_motor_on { identical(@at(place), old @at(place)) }
-  }
+// These two let a claim speak of a segment after a step.
+fn corrected(take segment: Segment, correction: Pose) -> Segment {
+  segment.correct(correction)
+  segment
+}
 
-  // Each of the others gets just what its own edges' readings call for.
-  claim every place: Place {
-    if old @at(place).is_motor_on {
-      identical(
-        @at(place).seat,
-        (old @at(place).seat + motor.correction(old @readings(place)) * seconds).limited_to(travel),
-      )
-    }
-  }
-
-  corrections = Place.all.map(place => motor.correction(@readings(place)))
-  for i, edit segment in @segments { segment.correct(corrections[i] * seconds) }
+fn swung(take segment: Segment, force: Pose, seconds: Tick) -> Segment {
+  segment.swing(force, seconds)
+  segment
 }

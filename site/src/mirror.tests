@@ -62,3 +62,35 @@ test "a motor lines up with its neighbors, even when they're the ones that are w
   run_for(edit mirror, 15.0)
   expect mirror.at(:b1).pose.piston.is_near(2.0, 0.01)
 }
+
+type Step = knock(Place, i8, i8, i8) | hold(Place, i8, i8) | let_go(Place) | switch(Place, Bool)
+
+fn play(edit mirror: Mirror, step: Step) {
+  match step {
+    :knock(place, x, y, piston) => {
+      slipped = slip(F64(x), F64(y), F64(piston))
+      mirror.knock(place, Knock { ..slipped, kick: slipped.slip })
+    }
+    :hold(place, x, y) => mirror.hold(place, Vector { x: F64(x), y: F64(y) })
+    :let_go(place) => mirror.hold(place, none)
+    :switch(place, is_on) => mirror.switch_motor(place, is_on)
+  }
+}
+
+test "whatever has been done to the mirror, the motors can put it right" (steps: [Step; 12]) {
+  set_time_limit(120s)
+  var mirror = Mirror()
+  for step in steps {
+    play(edit mirror, step)
+    run_for(edit mirror, 0.2)
+    expect mirror.poses().all(pose => error_of(pose) < segment.travel + 1e-9)
+  }
+
+  for place in Place.all {
+    mirror.hold(place, none)
+    mirror.switch_motor(place, true)
+  }
+
+  run_for(edit mirror, 30.0)
+  expect mirror.poses().all(pose => error_of(pose) < 0.02)
+}
