@@ -83,3 +83,17 @@ test "nothing goes wrong when someone presses things at random" {
   set_time_limit(120s)
   open_page().run_random_steps(40)
 }
+
+test "only the lamps round a stranded segment turn red, and its glass leans with it" {
+  tab = open_page()
+  expect mirror_at(tab, 1.732, 0.5).g > 200 and mirror_at(tab, 2.3, 0.0).r < 60
+  use_tool(tab, "Motor", ["C2"])
+  tab.click("Flick")
+  tap_mirror(tab, 1.732 + 0.35, 0.0)
+  wait(8s)
+
+  // The first is between C2 and B3, and the second between C5 and B5.
+  (near, far) = (mirror_at(tab, 1.732, 0.5), mirror_at(tab, -1.732, 0.5))
+  expect near.r > 200 and near.g < 100 and far.r < 100 and far.g > 200
+  expect mirror_at(tab, 2.3, 0.0).r > 120
+}
