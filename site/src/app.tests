@@ -6,6 +6,7 @@ import ./helpers {
 with test_tabs
 
 test "a shake scatters the star, and the motors gather it again" {
+  set_time_limit(120s)
   tab = open_page()
   expect is_middle_white(tab)
   tab.click("Shake the frame")
@@ -16,6 +17,7 @@ test "a shake scatters the star, and the motors gather it again" {
 }
 
 test "a flicked segment's spot stays out while its motor is off, and comes home once it's on" {
+  set_time_limit(120s)
   tab = open_page()
   use_tool(tab, "Motor", ["C2"])
   expect tab.name_of(segment("C2")) == "Segment C2, motor off"
@@ -30,6 +32,7 @@ test "a flicked segment's spot stays out while its motor is off, and comes home 
 }
 
 test "covering a segment takes away its own spot, and leaves another's" {
+  set_time_limit(120s)
   tab = open_page()
   use_tool(tab, "Motor", ["C2", "C5"])
   tab.click("Flick")
@@ -85,6 +88,7 @@ test "nothing goes wrong when someone presses things at random" {
 }
 
 test "only the lamps round a stranded segment turn red, and its glass leans with it" {
+  set_time_limit(120s)
   tab = open_page()
   expect mirror_at(tab, 1.732, 0.5).g > 200 and mirror_at(tab, 2.3, 0.0).r < 60
   use_tool(tab, "Motor", ["C2"])

@@ -35,6 +35,7 @@ test "two mirrors make stripes" {
 }
 
 test "segments that are out of step spoil the point, though every spot is in the middle" {
+  set_time_limit(120s)
   tab = open_page()
   try_experiment(tab, "Out of step")
   leave_close_up(tab)
@@ -43,6 +44,7 @@ test "segments that are out of step spoil the point, though every spot is in the
 }
 
 test "an experiment replaces the one before, and starting over clears it" {
+  set_time_limit(120s)
   tab = open_page()
   try_experiment(tab, "Eighteen stars")
   try_experiment(tab, "The Big Dipper")

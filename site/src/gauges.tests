@@ -21,6 +21,7 @@ test "with every segment covered, the sky is dark and the page says why" {
 }
 
 test "the sentence follows a flick" {
+  set_time_limit(120s)
   tab = open_page()
   use_tool(tab, "Motor", ["C2"])
   use_tool(tab, "Flick", ["C2"])

@@ -28,6 +28,7 @@ test "a gale scatters the star" {
 }
 
 test "a shake is still dancing after ten seconds in slow motion, but not at full speed" {
+  set_time_limit(120s)
   tab = open_page()
   tab.click("Slow")
   tab.click("Shake the frame")

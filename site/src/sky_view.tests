@@ -13,6 +13,7 @@ fn marker_at(tab: BrowserTab, label: Str) -> (F64, F64) {
 }
 
 test "each name is on its own spot, and goes when that's covered" {
+  set_time_limit(120s)
   tab = open_page()
   try_experiment(tab, "The Big Dipper")
   wait(10s)

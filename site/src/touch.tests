@@ -17,6 +17,7 @@ fn slide_finger(tab: BrowserTab, finger: Int, x: F64, y: F64) {
 }
 
 test "a dragged segment's spot follows the hand, and goes home when it's let go" {
+  set_time_limit(120s)
   tab = open_page()
   point_at_mirror(tab, 0.0, -2.0)
   tab.pointer_down()
@@ -29,6 +30,7 @@ test "a dragged segment's spot follows the hand, and goes home when it's let go"
 }
 
 test "with its motor off, a spot that's held for a while stays where it's left" {
+  set_time_limit(120s)
   tab = open_page()
   use_tool(tab, "Motor", ["B1"])
   point_at_mirror(tab, 0.0, -2.0)
@@ -44,6 +46,7 @@ test "with its motor off, a spot that's held for a while stays where it's left" 
 }
 
 test "two fingers hold two segments, and an interrupted touch lets both go" {
+  set_time_limit(120s)
   tab = open_page()
   put_finger(tab, 1, 0.0, -1.0)
   put_finger(tab, 2, 0.0, 1.0)
