@@ -1,4 +1,4 @@
-import test_tabs { css, wait }
+import test_tabs { BrowserTab, TestColor, becomes_true, css, wait }
 import ./helpers {
   has_spot_at, is_middle_white, mirror_at, open_page, segment, sky_at, tap_mirror, use_tool,
 }
@@ -53,7 +53,7 @@ test "the mirror's picture shows a cover and a stopped motor on the right hexago
   use_tool(tab, "Cover", ["B1"])
   use_tool(tab, "Motor", ["B4"])
   expect mirror_at(tab, 0.25, -2.0).r < 60 and mirror_at(tab, 0.25, 2.0).r > 120
-  expect mirror_at(tab, 0.0, 2.1) == test_tabs.TestColor { r: 201, g: 42, b: 61, a: 255 }
+  expect mirror_at(tab, 0.0, 2.1) == TestColor { r: 201, g: 42, b: 61, a: 255 }
   expect mirror_at(tab, 0.0, 1.12).g > 90
 }
 
@@ -100,4 +100,23 @@ test "only the lamps round a stranded segment turn red, and its glass leans with
   (near, far) = (mirror_at(tab, 1.732, 0.5), mirror_at(tab, -1.732, 0.5))
   expect near.r > 200 and near.g < 100 and far.r < 100 and far.g > 200
   expect mirror_at(tab, 2.3, 0.0).r > 120
+}
+
+// The colors along a line through the teeth of a segment's gear.
+fn gear_colors(tab: BrowserTab, x: F64, y: F64) -> List<TestColor> {
+  List.filled_by(7, i => mirror_at(tab, x + 0.02 * F64(i - 3), y + 0.07))
+}
+
+// The breeze is too light to move a hexagon in the picture, but it keeps the motors busy.
+test "a gear turns only while its motor works" {
+  tab = open_page()
+  use_tool(tab, "Cover", ["A1"])
+  before = gear_colors(tab, 0.0, -1.0)
+  wait(1s)
+  expect gear_colors(tab, 0.0, -1.0) == before
+  tab.click("Breeze")
+  expect becomes_true(3s, () => {
+    now = gear_colors(tab, 0.0, -1.0)
+    [0, 1, 2, 3, 4, 5, 6].any(i => (now[i].r - before[i].r).abs() > 60)
+  })
 }

@@ -1,5 +1,5 @@
 import test_tabs { wait }
-import ./helpers { gauges, open_page, sky_at, status, tap_mirror, use_tool }
+import ./helpers { gauges, open_page, sky_at, status, try_experiment, use_tool }
 
 with test_tabs
 
@@ -32,4 +32,14 @@ test "the sentence follows a flick" {
   expect status(tab) == "The motors are comparing edges, and closing the steps."
   wait(8s)
   expect status(tab) == "The light is arriving in step."
+}
+
+// These figures were worked out apart from the page, from the experiment's eighteen pistons. The
+// largest step is from A1, which is a wave low, to C1, which is eight ninths of one high.
+test "the gauges measure a mirror that's out of step" {
+  set_time_limit(120s)
+  tab = open_page()
+  try_experiment(tab, "Out of step")
+  wait(20s)
+  expect gauges(tab) == ["6%", "1,889 nm", "18 of 18", "0 of 18"]
 }

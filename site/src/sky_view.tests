@@ -39,3 +39,14 @@ test "the close-up spreads the stripes by eight thirds, and can be undone" {
   wait(200ms)
   expect sky_at(tab, 0.217, 0.125).r < 100
 }
+
+test "a name stays on its spot in the close-up" {
+  set_time_limit(120s)
+  tab = open_page()
+  try_experiment(tab, "The Big Dipper")
+  tab.click("Names")
+  tab.click("Close-up")
+  wait(12s)
+  expect marker_at(tab, "A1") == (-5.6, -4.0)
+  expect sky_at(tab, -5.6, -4.0).r > 100 and sky_at(tab, -5.6, 4.0).r < 30
+}

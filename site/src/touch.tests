@@ -1,7 +1,7 @@
 import test_tabs { BrowserTab, css, wait }
 import ./helpers {
-  has_spot_at, is_middle_white, on_mirror, open_page, point_at_mirror, segment, tap_mirror,
-  use_tool,
+  has_spot_at, is_middle_white, on_mirror, open_page, point_at_mirror, segment, status, tap_mirror,
+  try_experiment, use_tool,
 }
 
 with test_tabs
@@ -102,4 +102,39 @@ test "a tap on the hub shakes the mirror, and one outside the frame doesn't" {
   tap_mirror(tab, 0.0, 0.0)
   wait(1s)
   expect not is_middle_white(tab)
+}
+
+test "a parked spot is dragged on from where it is" {
+  set_time_limit(120s)
+  tab = open_page()
+  try_experiment(tab, "The Big Dipper")
+  wait(7s)
+  point_at_mirror(tab, 1.732, 1.0)
+  tab.pointer_down()
+  point_at_mirror(tab, 0.732, 1.7)
+  wait(1s)
+  expect has_spot_at(tab, 5.7 - 4.5, 1.5 + 3.15) and not has_spot_at(tab, 5.7, 1.5)
+}
+
+test "leaving the window lets go of a held segment" {
+  tab = open_page()
+  point_at_mirror(tab, 0.0, -2.0)
+  tab.pointer_down()
+  point_at_mirror(tab, 1.0, -1.0)
+  wait(300ms)
+  expect status(tab) == "Let go soon and it springs back. Hold on, and its mount slips."
+  tab.hide()
+  tab.show()
+  wait(300ms)
+  expect status(tab) == "Each swinging segment throws its own copy of the star."
+}
+
+test "a shaken frame sways, and settles where it was" {
+  tab = open_page()
+  at_rest = tab.bounding_box(css(".mirror canvas"))
+  tab.click("Shake the frame")
+  wait(200ms)
+  expect tab.bounding_box(css(".mirror canvas")) != at_rest
+  wait(3s)
+  expect tab.bounding_box(css(".mirror canvas")) == at_rest
 }
