@@ -6,7 +6,7 @@ import ./pose { Pose }
 import ./ticks { Tick }
 import ./vector { Vector }
 
-// Stops keep a segment within this piston and tilt, so that its spot never leaves the picture.
+// Stops keep a segment within this piston and tilt, so that its spot stays in the wide view.
 pub const travel = 7.5
 
 // These are rates, for each second.
