@@ -63,7 +63,24 @@ pub fn Neighbor.center(self) -> Vector {
 const neighbors_by_place = Place.all.map(place => find_neighbors(place))
 
 // Whatever shares an edge with this segment.
-pub fn Place.neighbors(self) -> [Neighbor] { neighbors_by_place[Int(self)] }
+pub fn Place.neighbors(self) -> [Neighbor] {
+  claim every other: Neighbor {
+    result.count(neighbor => neighbor == other) == if @touches(other) { 1 } else { 0 }
+  }
+
+  neighbors_by_place[Int(self)]
+}
+
+// Two hexagons touch if one is just above the other, or half a step up or down in the next column.
+pub spec fn Place.touches(self, other: Neighbor) -> Bool {
+  (column, half_row) = match other {
+    :hub => (0, 0)
+    :segment(place) => (place.column, place.half_row)
+  }
+
+  apart = ((column - @column).abs(), (half_row - @half_row).abs())
+  apart == (0, 2) or apart == (1, 1)
+}
 
 fn find_neighbors(place: Place) -> List<Neighbor> {
   hexagons = Place.all.map(other => Neighbor.segment(other)) + [Neighbor.hub]

@@ -9,15 +9,42 @@ import ./vector { Vector }
 
 pub type Mirror { segments: List<Segment> }
   claim @segments.size == segment_count
+  claim every i, segment in @segments { Int(segment.place) == i }
 
 pub fn Mirror.new() -> Mirror {
   Mirror { segments: List.filled_by(segment_count, i => Segment(Place.all[i])) }
 }
 
-pub fn Mirror.at(self, place: Place) -> read Segment { @segments[Int(place)] }
-pub fn Mirror.poses(self) -> List<Pose> { @segments.map(segment => segment.pose) }
+pub fn Mirror.at(self, place: Place) -> read Segment {
+  claim result.place == place
 
-pub fn Mirror.readings(self, place: Place) -> List<Reading> { sensors.read_edges(@poses(), place) }
+  @segments[Int(place)]
+}
+
+pub fn Mirror.poses(self) -> List<Pose> {
+  claim result.size == segment_count
+  claim every place: Place { identical(result[Int(place)], @at(place).pose) }
+
+  @segments.map(segment => segment.pose)
+}
+
+pub fn Mirror.readings(self, place: Place) -> List<Reading> {
+  claim sensors.are_edge_readings(result, @poses(), place)
+
+  sensors.read_edges(@poses(), place)
+}
+
+// A motor can't learn anything about a segment that it doesn't touch, or about anyone's seat, speed
+// or switch.
+pub proof fn readings_are_local(one: Mirror, another: Mirror, place: Place) {
+  require every other: Place {
+    if other == place or place.touches(:segment(other)) {
+      identical(one.at(other).pose, another.at(other).pose)
+    }
+  }
+
+  claim identical(one.readings(place), another.readings(place))
+}
 
 pub fn Mirror.knock(edit self, place: Place, knock: Knock) { @segments[Int(place)].knock(knock) }
 

@@ -63,6 +63,24 @@ test "a motor lines up with its neighbors, even when they're the ones that are w
   expect mirror.at(:b1).pose.piston.is_near(2.0, 0.01)
 }
 
+// Only the inner ring has edges against the hub, so with its motors off nothing can tell.
+test "no motor brings home a mirror that leans as one" {
+  plane = each(Pose { piston: 2.0 }, Pose { piston: -1.0, tilt: Vector { x: 1.5, y: -0.5 } })
+  var mirror = Mirror()
+  for place in Place.all {
+    mirror.switch_motor(place, false)
+    mirror.knock(place, slip(plane.tilt.x, plane.tilt.y, plane.height_at(place.center())))
+  }
+
+  run_for(edit mirror, 40.0)
+  for place in Place.all { mirror.switch_motor(place, not place.label.starts_with("A")) }
+  run_for(edit mirror, 5.0)
+  for place in Place.all {
+    leaning = Pose { ..plane, piston: plane.height_at(place.center()) }
+    expect error_of(mirror.at(place).pose - leaning) < 1e-6
+  }
+}
+
 type Step = knock(Place, i8, i8, i8) | hold(Place, i8, i8) | let_go(Place) | switch(Place, Bool)
 
 fn play(edit mirror: Mirror, step: Step) {
