@@ -14,5 +14,11 @@ pub fn Pose.length(self) -> F64 { @piston.hypot(@tilt.length()) }
 
 // The nearest pose whose piston and tilt are each no larger than `largest`.
 pub fn Pose.limited_to(self, largest: F64) -> Pose {
+  claim if @is_within(largest) { identical(result, self) }
+
   Pose { piston: @piston.clamp(-largest, largest), tilt: @tilt.limited_to(largest) }
+}
+
+pub spec fn Pose.is_within(self, largest: F64) -> Bool {
+  -largest <= @piston <= largest and (@tilt.x * @tilt.x + @tilt.y * @tilt.y).sqrt() <= largest
 }

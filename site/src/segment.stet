@@ -32,6 +32,12 @@ pub type Segment {
 pub fn Segment.new(place: Place) -> Segment { Segment { place } }
 
 pub fn Segment.knock(edit self, knock: Knock) {
+  claim identical(self, Segment {
+    ..old self,
+    speed: old @speed + knock.kick,
+    seat: (old @seat + knock.slip).limited_to(travel),
+  })
+
   @speed += knock.kick
   @seat = (@seat + knock.slip).limited_to(travel)
 }
@@ -41,7 +47,12 @@ pub fn Segment.knock(edit self, knock: Knock) {
 pub fn Segment.correct(edit self, correction: Pose) {
   claim if not old @is_motor_on { identical(self, old self) }
   claim if old @is_motor_on {
-    identical(@seat, (old @seat + correction).limited_to(travel))
+    identical(self, Segment {
+      ..old self,
+      seat: (old @seat + correction).limited_to(travel),
+      pose: (old @pose + correction).limited_to(travel),
+      distance_driven: @distance_driven,
+    })
   }
 
   if not @is_motor_on { return }
@@ -52,15 +63,65 @@ pub fn Segment.correct(edit self, correction: Pose) {
 
 // Lets the segment swing for a tick, while `force` pushes on it.
 pub fn Segment.swing(edit self, force: Pose, seconds: Tick) {
+  claim identical(self, (old self).after_swinging(force, seconds))
   claim if @hand is none { identical(@seat, old @seat) }
 
-  @speed += (@spring_force() + force - @speed * friction) * seconds
+  @speed += (spring_force(@place, @seat - @pose) + force - @speed * friction) * seconds
   if @hand is some(tilt) { @follow_hand(tilt, seconds) }
 
   // Hitting a stop takes away whatever speed would have gone through it.
   free = @pose + @speed * seconds
   @pose = free.limited_to(travel)
   @speed += (@pose - free) / seconds
+}
+
+// All that acts on a swinging segment: its springs, the force, friction, a hand and the stops.
+spec fn Segment.after_swinging(self, force: Pose, seconds: Tick) -> Segment {
+  pushed = @speed + (spring_force(@place, @seat - @pose) + force - @speed * friction) * seconds
+  (speed, seat) = match @hand {
+    none => (pushed, @seat)
+    some(tilt) => (
+      Pose { ..pushed, tilt: (tilt - @pose.tilt) * grip },
+      Pose { ..@seat, tilt: @seat.tilt + (@pose.tilt - @seat.tilt) * (creep * seconds) },
+    )
+  }
+
+  free = @pose + speed * seconds
+  pose = free.limited_to(travel)
+  Segment { ..self, pose, seat, speed: speed + (pose - free) / seconds }
+}
+
+// Nothing in a swing draws a segment home. One that's at rest on its seat stays there, wherever
+// between the stops that is.
+pub proof fn stays_at_rest(segment: Segment, seconds: Tick) {
+  require segment.hand is none, segment.speed == Pose {}
+  require segment.pose == segment.seat, segment.pose.is_within(travel)
+
+  spec after = segment.after_swinging(Pose {}, seconds)
+  claim after.pose == segment.pose and after.speed == Pose {}
+
+  pose = segment.pose
+  prove pose.tilt.x.is_finite() and pose.tilt.y.is_finite()
+  prove segment.seat - pose == Pose {}
+  pull = spring_force(segment.place, segment.seat - pose)
+  prove pull == Pose {}
+  speed = segment.speed + (pull + Pose {} - segment.speed * friction) * seconds
+  prove speed == Pose {}
+  free = pose + speed * seconds
+  prove free == pose
+  prove free.is_within(travel)
+  prove identical(after.pose, free)
+  prove after.pose - free == Pose {}
+  prove (after.pose - free) / seconds == Pose {}
+  prove speed + (after.pose - free) / seconds == Pose {}
+}
+
+// A motor plays no part in a swing, so the same segment swings the same way with it on or off.
+pub proof fn swing_ignores_motor(segment: Segment, is_on: Bool, force: Pose, seconds: Tick) {
+  claim identical(
+    Segment { ..segment, is_motor_on: is_on }.after_swinging(force, seconds),
+    Segment { ..segment.after_swinging(force, seconds), is_motor_on: is_on },
+  )
 }
 
 // About how far it's swinging to each side. This stays steady through a swing.
@@ -75,9 +136,11 @@ fn Segment.follow_hand(edit self, tilt: Vector, seconds: Tick) {
 }
 
 // The springs are stiffer one way than the other, which makes a spot swing in loops.
-fn Segment.spring_force(self) -> Pose {
-  stretch = @seat - @pose
-  stiffness = (tau * swings_per_second(@place)).powi(2)
+// They only feel how far they're stretched, so they can't tell where the segment ought to be.
+fn spring_force(place: Place, stretch: Pose) -> Pose {
+  claim if stretch == Pose {} { result == Pose {} }
+
+  stiffness = (tau * swings_per_second(place)).powi(2)
   tilt = Vector { x: stretch.tilt.x, y: stretch.tilt.y * 1.35 }
   Pose { piston: stretch.piston * 0.6, tilt } * stiffness
 }
