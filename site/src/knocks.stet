@@ -1,4 +1,5 @@
-// The things that disturb the mirror.
+// The things that disturb the mirror. Neither may look at where a segment is, so neither can be a
+// correction in disguise.
 import math { tau }
 import random { Rng }
 import ./layout { Place, segment_count }
@@ -13,6 +14,9 @@ const golden_angle = 2.399963
 // Tips a segment toward `direction`, which has a length of 1. The kick is a little to one side of
 // the slip, so that the spot swings in loops. The others feel a shiver, and the nearest feel most.
 pub fn flick(edit mirror: Mirror, place: Place, direction: Vector, edit rng: Rng) {
+  claim never uses Mirror.at
+  claim never uses Mirror.poses
+
   jitter = random_pose(edit rng)
   kick = Pose { tilt: direction.rotated(0.6) * 19.0 } + jitter * 3.0
   mirror.knock(place, Knock { kick, slip: Pose { tilt: direction * 4.0 } + jitter * 0.5 })
@@ -27,6 +31,9 @@ pub fn flick(edit mirror: Mirror, place: Place, direction: Vector, edit rng: Rng
 // Each mount passes the frame's push on with its own strength and direction, and slips a little.
 // A push of length 1 is a good hard shake.
 pub fn shake(edit mirror: Mirror, push: Vector, edit rng: Rng) {
+  claim never uses Mirror.at
+  claim never uses Mirror.poses
+
   for i, place in Place.all {
     strength = ((F64(i * 5 % segment_count) + 2.0) / F64(segment_count + 1)).sqrt()
     throw = push.rotated(F64(i) * golden_angle) * strength

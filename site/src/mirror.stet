@@ -10,6 +10,23 @@ import ./vector { Vector }
 pub type Mirror { segments: List<Segment> }
   claim @segments.size == segment_count
   claim every i, segment in @segments { Int(segment.place) == i }
+  // Only a knock or the passing of time moves anything. That holds for a method that's added later.
+  claim every method except [knock, tick] {
+    every place: Place { is_unmoved(old @at(place), @at(place)) }
+  }
+  claim every method except [switch_motor] {
+    every place: Place { @at(place).is_motor_on == old @at(place).is_motor_on }
+  }
+  claim every method except [hold] {
+    every place: Place { identical(@at(place).hand, old @at(place).hand) }
+  }
+
+// The segment is where it was, on the same seat and at the same speed.
+pub spec fn is_unmoved(before: Segment, after: Segment) -> Bool {
+  identical(after.pose, before.pose)
+    and identical(after.seat, before.seat)
+    and identical(after.speed, before.speed)
+}
 
 pub fn Mirror.new() -> Mirror {
   Mirror { segments: List.filled_by(segment_count, i => Segment(Place.all[i])) }
@@ -46,10 +63,20 @@ pub proof fn readings_are_local(one: Mirror, another: Mirror, place: Place) {
   claim identical(one.readings(place), another.readings(place))
 }
 
-pub fn Mirror.knock(edit self, place: Place, knock: Knock) { @segments[Int(place)].knock(knock) }
+pub fn Mirror.knock(edit self, place: Place, knock: Knock) {
+  claim identical(@at(place), knocked(old @at(place), knock))
+  claim every other: Place { other == place or identical(@at(other), old @at(other)) }
+
+  @segments[Int(place)].knock(knock)
+}
 
 // Holds a segment at a tilt, or lets go of it if that's none.
-pub fn Mirror.hold(edit self, place: Place, tilt: Vector?) { @segments[Int(place)].hand = tilt }
+pub fn Mirror.hold(edit self, place: Place, tilt: Vector?) {
+  claim identical(@at(place).hand, tilt)
+  claim every other: Place { other == place or identical(@at(other), old @at(other)) }
+
+  @segments[Int(place)].hand = tilt
+}
 
 pub fn Mirror.switch_motor(edit self, place: Place, is_on: Bool) {
   claim @at(place).is_motor_on == is_on
@@ -84,14 +111,12 @@ pub fn Mirror.tick(edit self, forces: [Pose], seconds: Tick) {
     }
   }
 
-  // Time alone never moves the seat of a segment whose motor is off, or switches a motor.
+  // Time alone never moves the seat of a segment whose motor is off.
   claim every place: Place {
     if not old @at(place).is_motor_on and old @at(place).hand is none {
       identical(@at(place).seat, old @at(place).seat)
     }
   }
-
-  claim every place: Place { @at(place).is_motor_on == old @at(place).is_motor_on }
 
   // All the sensors are read before any motor moves.
   corrections = Place.all.map(place => motor.correction(@readings(place)) * seconds)
@@ -101,7 +126,12 @@ pub fn Mirror.tick(edit self, forces: [Pose], seconds: Tick) {
   }
 }
 
-// These two let a claim speak of a segment after a step.
+// These three let a claim speak of a segment after a step.
+fn knocked(take segment: Segment, knock: Knock) -> Segment {
+  segment.knock(knock)
+  segment
+}
+
 fn corrected(take segment: Segment, correction: Pose) -> Segment {
   segment.correct(correction)
   segment

@@ -81,6 +81,17 @@ test "no motor brings home a mirror that leans as one" {
   }
 }
 
+test "a switch leaves its segment where it is, even in mid-swing" (place: Place, is_on: Bool) {
+  var mirror = Mirror()
+  mirror.switch_motor(place, not is_on)
+  mirror.knock(place, slip(3.0, -2.0, 1.0))
+  run_for(edit mirror, 0.2)
+  before = copy mirror.at(place)
+  mirror.switch_motor(place, is_on)
+  after = mirror.at(place)
+  expect (after.pose, after.seat, after.speed) == (before.pose, before.seat, before.speed)
+}
+
 type Step = knock(Place, i8, i8, i8) | hold(Place, i8, i8) | let_go(Place) | switch(Place, Bool)
 
 fn play(edit mirror: Mirror, step: Step) {
