@@ -1,6 +1,7 @@
 import test_tabs { BrowserTab, TestColor, becomes_true, css, wait }
 import ./helpers {
-  has_spot_at, is_middle_white, mirror_at, open_page, segment, sky_at, tap_mirror, use_tool,
+  gauges, has_spot_at, is_middle_white, mirror_at, open_page, segment, sky_at, tap_mirror,
+  try_experiment, use_tool,
 }
 
 with test_tabs
@@ -46,6 +47,27 @@ test "covering a segment takes away its own spot, and leaves another's" {
   expect not has_spot_at(tab, 4.0, 0.0) and has_spot_at(tab, -4.0, 0.0)
   use_tool(tab, "Cover", ["C2"])
   expect has_spot_at(tab, 4.0, 0.0) and has_spot_at(tab, -4.0, 0.0)
+}
+
+test "covers and switches leave a stranded segment where it is" {
+  set_time_limit(120s)
+  tab = open_page()
+  try_experiment(tab, "Out of step")
+  wait(20s)
+
+  // The largest step is between these two.
+  for tool in ["Cover", "Motor"] {
+    tab.click(tool)
+    for label in ["A1", "A1", "C1", "C1"] { tab.click(segment(label)) }
+  }
+
+  tab.click("All on")
+  tab.click("All off")
+  tab.click("Cover")
+  tab.click("Cover all")
+  tab.click("Uncover all")
+  wait(2s)
+  expect gauges(tab) == ["6%", "1,889 nm", "18 of 18", "0 of 18"]
 }
 
 test "the mirror's picture shows a cover and a stopped motor on the right hexagons" {

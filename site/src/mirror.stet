@@ -11,9 +11,7 @@ pub type Mirror { segments: List<Segment> }
   claim @segments.size == segment_count
   claim every i, segment in @segments { Int(segment.place) == i }
   // Only a knock or the passing of time moves anything. That holds for a method that's added later.
-  claim every method except [knock, tick] {
-    every place: Place { is_unmoved(old @at(place), @at(place)) }
-  }
+  claim every method except [knock, tick] { is_unmoved(old self, self) }
   claim every method except [switch_motor] {
     every place: Place { @at(place).is_motor_on == old @at(place).is_motor_on }
   }
@@ -21,11 +19,12 @@ pub type Mirror { segments: List<Segment> }
     every place: Place { identical(@at(place).hand, old @at(place).hand) }
   }
 
-// The segment is where it was, on the same seat and at the same speed.
-pub spec fn is_unmoved(before: Segment, after: Segment) -> Bool {
-  identical(after.pose, before.pose)
-    and identical(after.seat, before.seat)
-    and identical(after.speed, before.speed)
+// Each segment is where it was, on the same seat and at the same speed.
+pub spec fn is_unmoved(before: Mirror, after: Mirror) -> Bool {
+  every place: Place {
+    (was, now) = (before.at(place), after.at(place))
+    identical((now.pose, now.seat, now.speed), (was.pose, was.seat, was.speed))
+  }
 }
 
 pub fn Mirror.new() -> Mirror {

@@ -6,7 +6,7 @@ import ./experiment { Experiment, best_lens }
 import ./frame { Frame }
 import ./knocks
 import ./layout { Place }
-import ./mirror { Mirror }
+import ./mirror { Mirror, is_unmoved }
 import ./settings
 import ./ticks
 import ./vector { Vector }
@@ -63,17 +63,49 @@ pub fn flick(place: Place, offset: Vector) {
 }
 
 pub fn toggle_cover(place: Place) {
+  claim identical(@mirror, old @mirror)
+  claim every other: Place {
+    @covered.has(other) == ((old @covered).has(other) != (other == place))
+  }
+
+  // The page's own beams lose or gain this segment's, and the others are as they were.
+  claim every other: Place {
+    @beams.count(beam => beam.place == other)
+      == if (old @covered).has(other) == (other == place) { 1 } else { 0 }
+  }
+
+  claim every beam in @beams { identical(beam.pose, (old @mirror).at(beam.place).pose) }
+
   if @covered.has(place) { @covered.swap_remove(place) } else { @covered.add(place) }
 }
 
 pub fn toggle_motor(place: Place) {
+  claim is_unmoved(old @mirror, @mirror) and identical(@covered, old @covered)
+  claim every other: Place {
+    @mirror.at(other).is_motor_on == ((old @mirror).at(other).is_motor_on != (other == place))
+  }
+
   @mirror.switch_motor(place, not @mirror.at(place).is_motor_on)
 }
 
-pub fn cover_all() { @covered = Set.of(Place.all) }
-pub fn uncover_all() { @covered = Set() }
+pub fn cover_all() {
+  claim identical(@mirror, old @mirror)
+  claim every place: Place { @covered.has(place) }
+
+  @covered = Set.of(Place.all)
+}
+
+pub fn uncover_all() {
+  claim identical(@mirror, old @mirror)
+  claim every place: Place { not @covered.has(place) }
+
+  @covered = Set()
+}
 
 pub fn switch_all_motors(is_on: Bool) {
+  claim is_unmoved(old @mirror, @mirror) and identical(@covered, old @covered)
+  claim every place: Place { @mirror.at(place).is_motor_on == is_on }
+
   for place in Place.all { @mirror.switch_motor(place, is_on) }
 }
 

@@ -2,6 +2,7 @@
 // of a segment from the hub.
 import ./chimes
 import ./layout { Place }
+import ./mirror { Mirror, is_unmoved }
 import ./segment { travel }
 import ./telescope
 import ./vector { Vector }
@@ -29,6 +30,8 @@ data Grip {
   is_drag: Bool = false,
 }
 
+spec fn is_on_frame(grip: Grip?) -> Bool { grip is some(held) and held.place is none }
+
 pub var tool = Tool.flick
 
 // The keys are the pointers' ids.
@@ -52,6 +55,10 @@ pub fn choose(choice: Tool) { @tool = choice }
 
 // `offset` is where the tap landed, from the segment's center.
 pub fn tap(place: Place, offset: Vector) {
+  claim if old @tool == :cover { identical(telescope.mirror, old telescope.mirror) }
+  claim if old @tool == :motor { is_unmoved(old telescope.mirror, telescope.mirror) }
+  claim if old @tool != :cover { telescope.toggle_cover never called }
+
   match @tool {
     :flick => telescope.flick(place, offset)
     :cover => telescope.toggle_cover(place)
@@ -60,6 +67,8 @@ pub fn tap(place: Place, offset: Vector) {
 }
 
 pub fn press(pointer: Int, point: Vector) {
+  claim is_unmoved(old telescope.mirror, telescope.mirror)
+
   cancel(pointer)
   if point.length() > layout.frame_radius + tap_slack { return }
   place = layout.place_at(point)
@@ -70,6 +79,11 @@ pub fn press(pointer: Int, point: Vector) {
 }
 
 pub fn move(pointer: Int, point: Vector) {
+  // Only dragging the frame knocks anything. A hand on a segment does its work as time passes.
+  claim if not is_on_frame((old @grips).get(pointer)) {
+    is_unmoved(old telescope.mirror, telescope.mirror)
+  }
+
   var grip = @grips.get(pointer) else return
   if not grip.is_drag {
     if (point - grip.start).length() <= tap_slack { return }
@@ -89,6 +103,10 @@ pub fn move(pointer: Int, point: Vector) {
 }
 
 pub fn lift(pointer: Int) {
+  claim if old @tool != :flick and not is_on_frame((old @grips).get(pointer)) {
+    Mirror.knock never called
+  }
+
   grip = @grips.get(pointer) else return
   cancel(pointer)
   match (grip.place, grip.is_drag) {
@@ -101,6 +119,8 @@ pub fn lift(pointer: Int) {
 
 // Lets go without tapping.
 pub fn cancel(pointer: Int) {
+  claim is_unmoved(old telescope.mirror, telescope.mirror)
+
   grip = @grips.swap_remove(pointer) else return
   if grip.place is some(place) { telescope.hold(place, none) }
 }
