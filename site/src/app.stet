@@ -3,11 +3,34 @@ import ./commands
 import ./experiments_view { ExperimentsView }
 import ./gauges { Gauges }
 import ./masthead { Masthead }
+import ./mirror { Mirror }
 import ./mirror_view { MirrorView }
 import ./sky_view { SkyView }
+import ./telescope
 import ./toolbar { Toolbar }
+import ./touch
 
 const config = site.Config { base: "./", wasm: ["site/src/camera"] }
+
+// These list the ways in which the page changes the mirror, so that a new handler or task can't add
+// one unnoticed. First come the functions that may do each thing.
+claim never uses Mirror.knock except [telescope.flick, telescope.shove, telescope.set_up]
+claim never uses Mirror.hold except [touch.move, touch.cancel]
+claim never uses Mirror.tick except [telescope.keep_time]
+claim never uses Mirror.new except [telescope.first_mirror, telescope.start_over]
+
+claim never uses Mirror.switch_motor except [
+  telescope.toggle_motor,
+  telescope.switch_all_motors,
+  telescope.set_up,
+]
+
+// Then come the controls that may ask for a knock or a fresh mirror.
+claim never uses telescope.flick except [touch.tap]
+claim never uses telescope.shove except [touch.move, telescope.shake]
+claim never uses telescope.shake except [touch.lift, commands.press, Toolbar]
+claim never uses telescope.set_up except [ExperimentsView]
+claim never uses telescope.start_over except [commands.press, Masthead]
 
 view Page() {
   <main class="dark" on.keydown={commands.press(event)}>

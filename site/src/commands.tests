@@ -16,6 +16,10 @@ test "each toggle's key presses its button, once however long it's held" {
     tab.key_up(key)
     expect tab.attribute(button, "aria-pressed") == "true"
   }
+
+  // None of them has touched the mirror.
+  wait(1s)
+  expect gauges(tab) == ["100%", "0 nm", "18 of 18", "18 of 18"]
 }
 
 test "S shakes, and R starts over" {

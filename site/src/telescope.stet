@@ -10,13 +10,14 @@ import ./mirror { Mirror, is_unmoved }
 import ./settings
 import ./ticks
 import ./vector { Vector }
+import ./wind { Wind }
 
 // A hidden tab gets no frames, so a longer gap between two counts as this many seconds.
 const longest_frame = 0.1
 
 const slowdown = 5.0
 
-pub var mirror = Mirror()
+pub var mirror = first_mirror()
 pub var covered = Set<Place>()
 pub var frame = Frame()
 
@@ -24,7 +25,15 @@ var rng = random.new(Random.below(1_000_000_000))
 
 pub live beams = reflect(@mirror.poses(), @covered)
 
+// This has a name so that app.stet can say who else may make a mirror.
+fn first_mirror() -> Mirror { Mirror() }
+
 task keep_time {
+  // The only force from outside is the wind.
+  claim before Mirror.tick(_, forces, _) {
+    last Wind.forces returned wind and identical(forces, wind)
+  }
+
   var last_frame = await Window.next_frame(), time = 0.0
   loop {
     now = await Window.next_frame()

@@ -25,6 +25,8 @@ pub view Toolbar() {
 }
 
 view AllAtOnce() {
+  claim never uses telescope.shake
+
   match touch.tool {
     :flick => {}
     :cover => {

@@ -1,5 +1,6 @@
 // The wind that keeps the mirror trembling.
 import ./layout { Place }
+import ./mirror { Mirror }
 import ./pose { Pose }
 import ./vector { Vector }
 
@@ -12,6 +13,10 @@ pub table Wind | label: Str | lift: F64 | tip: F64 {
 
 // What it does to each segment at a time that's in seconds.
 pub fn Wind.forces(self, time: F64) -> List<Pose> {
+  // It can't see the mirror, so it can't blow a segment home.
+  claim never uses Mirror.at
+  claim never uses Mirror.poses
+
   Place.all.map(place => {
     phase = F64(Int(place)) * 2.4
     tilt = Vector { x: gust(time + 40.0, phase * 2.0), y: gust(time * 1.15, phase * 3.0) }

@@ -1,5 +1,4 @@
 import ./beams { reflect }
-import ./mirror { Mirror }
 import ./report { Condition, Report }
 import ./ticks
 
