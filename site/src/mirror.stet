@@ -120,6 +120,14 @@ pub fn Mirror.tick(edit self, forces: [Pose], seconds: Tick) {
   // All the sensors are read before any motor moves.
   corrections = Place.all.map(place => motor.correction(@readings(place)) * seconds)
   for i, edit segment in @segments {
+    // This spares the prover a long search.
+    invariant every done in 0..i {
+      identical(
+        @segments[done],
+        swung(corrected((old @segments)[done], corrections[done]), forces[done], seconds),
+      )
+    }
+
     segment.correct(corrections[i])
     segment.swing(forces[i], seconds)
   }

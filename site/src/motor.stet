@@ -21,9 +21,25 @@ pub fn correction(readings: [Reading]) -> Pose {
   // A motor leaves a segment alone if all its edges are flush.
   claim if readings.all(reading => reading.gap == Pose {}) { result == Pose {} }
 
+  // It raises a segment that's below all of its neighbors, and lowers one that's above them all.
+  claim if not readings.is_empty() and readings.all(reading => reading.gap.piston > 0.0) {
+    result.piston > 0.0
+  }
+
+  claim if not readings.is_empty() and readings.all(reading => reading.gap.piston < 0.0) {
+    result.piston < 0.0
+  }
+
   var pull = Pose {}
-  for reading in readings {
+  for done, reading in readings {
+    invariant if done == 0 { pull.piston == 0.0 }
+    invariant if done > 0 and readings.all(one => one.gap.piston > 0.0) { pull.piston > 0.0 }
+    invariant if done > 0 and readings.all(one => one.gap.piston < 0.0) { pull.piston < 0.0 }
+
     weight = if reading.faces_hub { hub_weight } else { 1.0 }
+    spec share = (reading.gap.limited_to(largest_gap) * weight).piston
+    prove if reading.gap.piston > 0.0 { share > 0.0 }
+    prove if reading.gap.piston < 0.0 { share < 0.0 }
     pull += reading.gap.limited_to(largest_gap) * weight
   }
 
