@@ -84,6 +84,25 @@ test "the picture agrees with adding up wavelets from all over the glass" {
   }
 }
 
+// Each tilt is a whole number of pixels, since the picture rounds it to one.
+test "it agrees for any segments in any poses too" (picks: [(Place, i8, i8, i8); 4]) {
+  set_time_limit(120s)
+  band = Band(picture_size, pixels_per_tilt, 1.0)
+  beams = picks.map(((place, piston, x, y)) => {
+    beam(
+      place,
+      piston: F64(piston) / 17.0,
+      x: F64(x) / pixels_per_tilt,
+      y: F64(y) / pixels_per_tilt,
+    )
+  })
+
+  for (x, y) in [(0, 0), (-47, 29), (13, -7), (31, 44)] {
+    direction = Vector { x: F64(x), y: F64(y) } / pixels_per_tilt
+    expect at(band, beams, x, y).sqrt().is_near(amplitude_by_wavelets(beams, direction, 1.0), 0.01)
+  }
+}
+
 test "the quick sum for the middle agrees with the picture" {
   frequency = each(Color.all).frequency
   beams = [beam(:a2, piston: 0.2, x: 0.5), beam(:b5, piston: -0.1, y: 0.25), beam(:c1, x: -1.5)]

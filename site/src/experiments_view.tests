@@ -1,7 +1,7 @@
 import test_tabs { wait }
 import ./helpers {
-  gauges, has_spot_at, is_middle_white, leave_close_up, open_page, sky_at, status, try_experiment,
-  use_tool,
+  gauges, has_spot_at, is_middle_white, leave_close_up, open_page, segment, sky_at, status,
+  try_experiment, use_tool,
 }
 import ./layout { Place }
 
@@ -21,6 +21,22 @@ test "eighteen stars stand in the mirror's own pattern, until the motors gather 
   tab.click("Switch on")
   wait(18s)
   expect is_middle_white(tab) and gauges(tab)[3] == "18 of 18"
+}
+
+test "covering any of the eighteen stars takes away that one, and uncovering brings it back" {
+  set_time_limit(120s)
+  tab = open_page()
+  try_experiment(tab, "Eighteen stars")
+  wait(7s)
+  for place in Place.all {
+    use_tool(tab, "Cover", [place.label])
+    dark = Place.all.filter(other => {
+      not has_spot_at(tab, other.center().x * 3.2, other.center().y * 3.2)
+    })
+
+    expect dark == [place] and gauges(tab)[2] == "17 of 18"
+    tab.click(segment(place.label))
+  }
 }
 
 // These two are 2 widths apart, so a dark stripe lies a quarter of a unit along the line between
