@@ -111,8 +111,6 @@ pub proof fn stays_at_rest(segment: Segment, seconds: Tick) {
   prove free == pose
   prove free.is_within(travel)
   prove identical(after.pose, free)
-  prove after.pose - free == Pose {}
-  prove (after.pose - free) / seconds == Pose {}
   prove speed + (after.pose - free) / seconds == Pose {}
 }
 
