@@ -1,7 +1,9 @@
 import site
 import ./commands
+import ./experiment { Experiment }
 import ./experiments_view { ExperimentsView }
 import ./gauges { Gauges }
+import ./knocks
 import ./masthead { Masthead }
 import ./mirror { Mirror }
 import ./mirror_view { MirrorView }
@@ -14,7 +16,7 @@ const config = site.Config { base: "./", wasm: ["site/src/camera"] }
 
 // These list the ways in which the page changes the mirror, so that a new handler or task can't add
 // one unnoticed. First come the functions that may do each thing.
-claim never uses Mirror.knock except [telescope.flick, telescope.shove, telescope.set_up]
+claim never uses Mirror.knock except [knocks.flick, knocks.shake, Experiment.arrange]
 claim never uses Mirror.hold except [touch.move, touch.cancel]
 claim never uses Mirror.tick except [telescope.keep_time]
 claim never uses Mirror.new except [telescope.first_mirror, telescope.start_over]
@@ -26,6 +28,7 @@ claim never uses Mirror.switch_motor except [
 ]
 
 // Then come the controls that may ask for a knock or a fresh mirror.
+claim never uses Mirror.knock except [telescope.flick, telescope.shove, telescope.set_up]
 claim never uses telescope.flick except [touch.tap]
 claim never uses telescope.shove except [touch.move, telescope.shake]
 claim never uses telescope.shake except [touch.lift, commands.press, Toolbar]
