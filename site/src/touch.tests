@@ -1,7 +1,7 @@
 import test_tabs { BrowserTab, css, wait }
 import ./helpers {
-  has_spot_at, is_middle_white, on_mirror, open_page, point_at_mirror, segment, status, tap_mirror,
-  try_experiment, use_tool,
+  has_spot_at, is_middle_white, mirror_at, on_mirror, open_page, point_at_mirror, segment, status,
+  tap_mirror, try_experiment, use_tool,
 }
 
 with test_tabs
@@ -137,4 +137,18 @@ test "a shaken frame sways, and settles where it was" {
   expect tab.bounding_box(css(".mirror canvas")) != at_rest
   wait(3s)
   expect tab.bounding_box(css(".mirror canvas")) == at_rest
+}
+
+// B1 is parked leaning outward, so its top edge is drawn beyond its mount.
+test "a tap on the rim of a leaning hexagon covers it, and shakes nothing" {
+  set_time_limit(120s)
+  tab = open_page()
+  try_experiment(tab, "Eighteen stars")
+  wait(7s)
+  tab.click("Cover")
+  expect mirror_at(tab, 0.0, -2.56).r > 150
+  tap_mirror(tab, 0.0, -2.56)
+  wait(300ms)
+  expect tab.name_of(segment("B1")) == "Segment B1, covered, motor off"
+  expect status(tab) == "18 segments are out of line, and their motors are off."
 }
