@@ -1,8 +1,9 @@
-import test_tabs { BrowserTab, css, wait }
+import test_tabs { BrowserTab, TestColor, css, wait }
 import ./helpers {
   has_spot_at, is_middle_white, mirror_at, on_mirror, open_page, point_at_mirror, segment, status,
   tap_mirror, try_experiment, use_tool,
 }
+import ./layout { corners }
 
 with test_tabs
 
@@ -151,4 +152,44 @@ test "a tap on the rim of a leaning hexagon covers it, and shakes nothing" {
   wait(300ms)
   expect tab.name_of(segment("B1")) == "Segment B1, covered, motor off"
   expect status(tab) == "18 segments are out of line, and their motors are off."
+}
+
+// The points just beyond a mount's corners at which the picture shows a cover.
+fn points_on_cover(tab: BrowserTab, place: Place) -> List<Vector> {
+  cover = TestColor { r: 37, g: 44, b: 66, a: 255 }
+  beyond = corners.map(corner => place.center() + corner * 1.01)
+  beyond.filter(point => mirror_at(tab, point.x, point.y) == cover)
+}
+
+// How far the picture has swayed with the frame.
+fn sway(tab: BrowserTab) -> Vector {
+  (still, swayed) = (tab.bounding_box(css(".mirror")), tab.bounding_box(css(".mirror canvas")))
+  Vector { x: swayed.x - still.x, y: swayed.y - still.y } * (5.8 / still.width)
+}
+
+// Only one segment is covered at a time, so the picture itself says which points are on it.
+test "a tap works the hexagon that's drawn under it, however that leans or the frame sways" {
+  set_time_limit(120s)
+  is_shaken = each(false, true)
+  tab = open_page()
+  try_experiment(tab, "Eighteen stars")
+  wait(3s)
+  tab.click("Cover")
+  var taps = 0
+  for place in Place.all {
+    tab.press_in(segment(place.label), "enter")
+    if is_shaken { tab.press("s") }
+    wait(100ms)
+    offset = sway(tab)
+    for point in points_on_cover(tab, place) {
+      tap_mirror(tab, point.x + offset.x, point.y + offset.y)
+      expect tab.name_of(segment(place.label)) == "Segment {place.label}, motor off"
+      tab.press_in(segment(place.label), "enter")
+      taps += 1
+    }
+
+    tab.click("Uncover all")
+  }
+
+  expect taps >= 12
 }
