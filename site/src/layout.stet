@@ -42,12 +42,13 @@ pub fn Place.center(self) -> Vector {
 // A hexagon's corners, measured from its center.
 pub const corners = List.filled_by(6, i => Vector.from_angle(F64(i) * tau / 6.0) * corner_radius)
 
-// The segment that a point of the mirror is on.
+// The segment whose mount a point is on.
 pub fn place_at(point: Vector) -> Place? {
   Place.all.first_where(place => is_in_hexagon(point - place.center()))
 }
 
-fn is_in_hexagon(point: Vector) -> Bool {
+// `point` is measured from the hexagon's center.
+pub fn is_in_hexagon(point: Vector) -> Bool {
   point.y.abs() <= 0.5 and point.x.abs() / corner_radius + point.y.abs() <= 1.0
 }
 

@@ -1,12 +1,12 @@
 // Draws one segment, with its motor and its cover.
 import browser
 import math { tau }
+import ./outline { Outline }
 import ./segment { Segment }
 import ./shapes { fill, stroke, trace_circle, trace_hexagon, trace_line, write }
 import ./vector { Vector }
 
-// Real tilts are far too small to see, so these say how much a tilt of 1 is made to show.
-const shift_for_tilt = 0.02
+// Real tilts are far too small to see, so this says how much a tilt of 1 is made to show.
 const reflection_for_tilt = 0.42
 
 // All the segments reflect one glow. It runs smoothly across them only while they're in line.
@@ -35,8 +35,7 @@ pub fn draw(
   gold: CanvasGradient,
 ) {
   tilt = segment.pose.tilt
-  center = segment.place.center() + tilt * shift_for_tilt
-  scale = 0.93 + 0.014 * segment.pose.piston
+  Outline { center, scale } = Outline.of(segment)
 
   // The glass has some thickness, which shows on the side that's lifted.
   trace_hexagon(pen, center - tilt * 0.009 + Vector { y: 0.014 }, scale)

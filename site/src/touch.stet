@@ -3,6 +3,7 @@
 import ./chimes
 import ./layout { Place }
 import ./mirror { Mirror, is_unmoved }
+import ./outline
 import ./segment { travel }
 import ./telescope
 import ./vector { Vector }
@@ -48,7 +49,12 @@ pub live in_hand = if @grips.is_empty() {
 }
 
 pub fn hover(point: Vector?) {
-  @hovered = if point is some(at) { layout.place_at(at) } else { none }
+  @hovered = if point is some(at) { place_under(at) } else { none }
+}
+
+// The whole picture sways with the frame.
+fn place_under(point: Vector) -> Place? {
+  outline.place_showing(telescope.mirror, point - telescope.frame.offset)
 }
 
 pub fn choose(choice: Tool) { @tool = choice }
@@ -71,7 +77,7 @@ pub fn press(pointer: Int, point: Vector) {
 
   cancel(pointer)
   if point.length() > layout.frame_radius + tap_slack { return }
-  place = layout.place_at(point)
+  place = place_under(point)
   is_taken = place is not none and @grips.any((_, grip) => grip.place == place)
   if not is_taken {
     @grips[pointer] = Grip { place, start: point, latest: point }

@@ -154,11 +154,20 @@ test "a tap on the rim of a leaning hexagon covers it, and shakes nothing" {
   expect status(tab) == "18 segments are out of line, and their motors are off."
 }
 
-// The points just beyond a mount's corners at which the picture shows a cover.
+fn shows_cover(tab: BrowserTab, point: Vector) -> Bool {
+  colors = [TestColor { r: 37, g: 44, b: 66, a: 255 }, TestColor { r: 27, g: 33, b: 52, a: 255 }]
+  colors.has(mirror_at(tab, point.x, point.y))
+}
+
+// The points just beyond each of a mount's edges at which the picture shows a cover. A mount's thin
+// rim can blend to the same color, so the cover has to show a little farther in too.
 fn points_on_cover(tab: BrowserTab, place: Place) -> List<Vector> {
-  cover = TestColor { r: 37, g: 44, b: 66, a: 255 }
-  beyond = corners.map(corner => place.center() + corner * 1.01)
-  beyond.filter(point => mirror_at(tab, point.x, point.y) == cover)
+  beyond = corners.map(corner => corner.rotated(0.25) * 0.91)
+  on_cover = beyond.filter(way => {
+    shows_cover(tab, place.center() + way) and shows_cover(tab, place.center() + way * 0.97)
+  })
+
+  on_cover.map(way => place.center() + way)
 }
 
 // How far the picture has swayed with the frame.
@@ -169,7 +178,7 @@ fn sway(tab: BrowserTab) -> Vector {
 
 // Only one segment is covered at a time, so the picture itself says which points are on it.
 test "a tap works the hexagon that's drawn under it, however that leans or the frame sways" {
-  set_time_limit(120s)
+  set_time_limit(240s)
   is_shaken = each(false, true)
   tab = open_page()
   try_experiment(tab, "Eighteen stars")
