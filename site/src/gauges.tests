@@ -43,3 +43,18 @@ test "the gauges measure a mirror that's out of step" {
   wait(20s)
   expect gauges(tab) == ["6%", "1,889 nm", "18 of 18", "0 of 18"]
 }
+
+test "with every motor off, the page never says that the motors are closing the steps" {
+  set_time_limit(120s)
+  tab = open_page()
+  tab.click("Motor")
+  tab.click("All off")
+  tab.click("Breeze")
+  var sentences = Set<Text>()
+  for _ in 0..20 {
+    wait(500ms)
+    sentences.add(status(tab))
+  }
+
+  expect not sentences.has("The motors are comparing edges, and closing the steps.")
+}
