@@ -21,6 +21,16 @@ pub data Report {
 }
 
 pub fn Report.of(mirror: Mirror, beams: [Beam]) -> Report {
+  // The sentence never says something untrue of the motors' switches, the covers or a hand.
+  claim match result.condition {
+    :gathering => any place: Place { mirror.at(place).is_motor_on }
+    :stranded(count) => 1 <= count <= Place.all.count(place => not mirror.at(place).is_motor_on)
+    :held => any place: Place { mirror.at(place).hand is not none }
+    else => true
+  }
+
+  claim (result.condition == :dark) == beams.is_empty()
+
   sharpness = sharpness_of(beams)
   condition = condition_of(mirror, beams, sharpness)
   Report { sharpness, largest_step: largest_step(mirror.poses()), condition }
