@@ -57,4 +57,5 @@ test "with every motor off, the page never says that the motors are closing the 
   }
 
   expect not sentences.has("The motors are comparing edges, and closing the steps.")
+  expect sentences.has("The segments are trembling, and every motor is off.")
 }

@@ -10,7 +10,7 @@ import ./sensors
 // The light is infrared, of 2,000 nm. It goes in and comes back, so half of that makes a wave.
 const nanometers_per_wave = 1000.0
 
-pub type Condition = dark | held | dancing | stranded(count: Int) | gathering | sharp
+pub type Condition = dark | held | dancing | stranded(count: Int) | gathering | unattended | sharp
 
 pub data Report {
   // How bright the middle is, from 0 to 1, where 1 is these same beams in perfect line.
@@ -24,6 +24,7 @@ pub fn Report.of(mirror: Mirror, beams: [Beam]) -> Report {
   // The sentence never says something untrue of the motors' switches, the covers or a hand.
   claim match result.condition {
     :gathering => any place: Place { mirror.at(place).is_motor_on }
+    :unattended => every place: Place { not mirror.at(place).is_motor_on }
     :stranded(count) => 1 <= count <= Place.all.count(place => not mirror.at(place).is_motor_on)
     :held => any place: Place { mirror.at(place).hand is not none }
     else => true
@@ -68,7 +69,8 @@ fn condition_of(mirror: Mirror, beams: [Beam], sharpness: F64?) -> Condition {
     not mirror.at(place).is_motor_on and mirror.at(place).seat.length() > 0.05
   })
 
-  if stranded > 0 { :stranded(stranded) } else { :gathering }
+  if stranded > 0 { return :stranded(stranded) }
+  if Place.all.any(place => mirror.at(place).is_motor_on) { :gathering } else { :unattended }
 }
 
 pub fn Condition.sentence(self) -> Text {
@@ -79,6 +81,7 @@ pub fn Condition.sentence(self) -> Text {
     :stranded(1) => "One segment is out of line, and its motor is off."
     :stranded(count) => "{count} segments are out of line, and their motors are off."
     :gathering => "The motors are comparing edges, and closing the steps."
+    :unattended => "The segments are trembling, and every motor is off."
     :sharp => "The light is arriving in step."
   }
 }
