@@ -1,7 +1,7 @@
 import test_tabs { BrowserTab, TestColor, css, wait }
 import ./helpers {
-  has_spot_at, is_middle_white, mirror_at, on_mirror, open_page, point_at_mirror, segment, status,
-  tap_mirror, try_experiment, use_tool,
+  gauges, has_spot_at, is_middle_white, mirror_at, on_mirror, open_page, point_at_mirror, segment,
+  status, tap_mirror, try_experiment, use_tool,
 }
 import ./layout { corners }
 
@@ -201,4 +201,32 @@ test "a tap works the hexagon that's drawn under it, however that leans or the f
   }
 
   expect taps >= 12
+}
+
+test "starting over in the middle of a drag doesn't bring back the old spot" {
+  set_time_limit(120s)
+  tab = open_page()
+  try_experiment(tab, "The Big Dipper")
+  wait(7s)
+  point_at_mirror(tab, 1.732, 1.0)
+  tab.pointer_down()
+  point_at_mirror(tab, 1.532, 1.0)
+  tab.press("r")
+  point_at_mirror(tab, 1.522, 1.0)
+  wait(1s)
+  tab.pointer_up()
+  wait(300ms)
+  expect gauges(tab) == ["100%", "0 nm", "18 of 18", "18 of 18"]
+}
+
+test "an experiment that's begun in the middle of a drag is set up whole" {
+  set_time_limit(120s)
+  tab = open_page()
+  put_finger(tab, 1, 1.732, 1.0)
+  slide_finger(tab, 1, 0.732, 1.0)
+  tab.press_in(css(".experiments button", showing: "The Big Dipper"), "enter")
+  wait(3s)
+  tab.finger_up()
+  wait(5s)
+  expect has_spot_at(tab, 5.7, 1.5)
 }
