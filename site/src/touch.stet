@@ -38,6 +38,12 @@ pub var tool = Tool.flick
 // The keys are the pointers' ids.
 var grips = Map<Int, Grip>()
 
+// A segment is held exactly while it's being dragged.
+tested claim Place.all.all(place => {
+  (telescope.mirror.at(place).hand is not none)
+    == @grips.any((_, grip) => grip.is_drag and grip.place == place)
+})
+
 // The segment that a mouse is over.
 var hovered: Place? = none
 
