@@ -9,6 +9,7 @@ import ./layout { Place }
 import ./mirror { Mirror, is_unmoved }
 import ./settings
 import ./ticks
+import ./touch
 import ./vector { Vector }
 import ./wind { Wind }
 
@@ -119,12 +120,14 @@ pub fn switch_all_motors(is_on: Bool) {
 }
 
 pub fn set_up(experiment: Experiment) {
+  touch.cancel_all()
   experiment.arrange(edit @mirror)
   @covered = experiment.covered()
   settings.set_lens(best_lens(experiment))
 }
 
 pub fn start_over() {
+  touch.cancel_all()
   @mirror = Mirror()
   uncover_all()
   settings.set_lens(:wide)

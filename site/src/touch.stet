@@ -137,10 +137,14 @@ pub fn cancel(pointer: Int) {
   if grip.place is some(place) { telescope.hold(place, none) }
 }
 
+pub fn cancel_all() {
+  for pointer in @grips.keys() { cancel(pointer) }
+}
+
 // A button that's let go in another window may never be reported.
 task let_go_on_blur {
   loop {
     await Window.wait_for(["blur"])
-    for pointer in @grips.keys() { cancel(pointer) }
+    cancel_all()
   }
 }
