@@ -230,3 +230,23 @@ test "an experiment that's begun in the middle of a drag is set up whole" {
   wait(5s)
   expect has_spot_at(tab, 5.7, 1.5)
 }
+
+// Takes hold of a segment from the keyboard, and doesn't let go.
+fn drag_by_keys(tab: BrowserTab, label: Str, key: Str, presses: Int) {
+  tab.focus(segment(label))
+  tab.key_down("shift")
+  for _ in 0..presses { tab.press(key) }
+}
+
+test "the keyboard can move one of the Big Dipper's spots, and park it" {
+  set_time_limit(120s)
+  tab = open_page()
+  try_experiment(tab, "The Big Dipper")
+  wait(7s)
+  drag_by_keys(tab, "B3", "down", 10)
+  wait(3s)
+  tab.key_up("shift")
+  wait(3s)
+  expect has_spot_at(tab, 5.7, 4.0) and not has_spot_at(tab, 5.7, 1.5)
+  expect status(tab) == "7 segments are out of line, and their motors are off."
+}
