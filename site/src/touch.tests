@@ -250,3 +250,20 @@ test "the keyboard can move one of the Big Dipper's spots, and park it" {
   expect has_spot_at(tab, 5.7, 4.0) and not has_spot_at(tab, 5.7, 1.5)
   expect status(tab) == "7 segments are out of line, and their motors are off."
 }
+
+test "the keyboard drags any segment each way, for as long as Shift is down" {
+  set_time_limit(120s)
+  ways = [("right", 3.0, 0.0), ("down", 0.0, 3.0), ("left", -3.0, 0.0), ("up", 0.0, -3.0)]
+  held = "Let go soon and it springs back. Hold on, and its mount slips."
+  tab = open_page()
+  for i, place in Place.all {
+    (key, x, y) = ways[i % ways.size]
+    drag_by_keys(tab, place.label, key, 12)
+    wait(400ms)
+    expect has_spot_at(tab, x, y) and not has_spot_at(tab, -x, -y) and status(tab) == held
+    tab.key_up("shift")
+    wait(200ms)
+    expect status(tab) != held
+    tab.press("r")
+  }
+}
