@@ -30,6 +30,10 @@ pub view About(on.close) {
       "from the waves, in false color. But Webb lines up its mirror from pictures of a star. It’s "
       "the Keck telescopes that use edge sensors, and nobody’s springs are this soft."
     </p>
+    <p>
+      <strong>"Keys. "</strong>
+      "Tab goes to a hexagon, and Enter taps it. To drag it, hold Shift and press the arrows."
+    </p>
     <shortcuts.Sheet commands={commands.all}/>
     <footer><button class="primary" on.click={on.close()}>"Back to the mirror"</button></footer>
   </dialog.Dialog>

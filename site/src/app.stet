@@ -17,7 +17,7 @@ const config = site.Config { base: "./", wasm: ["site/src/camera"] }
 // These list the ways in which the page changes the mirror, so that a new handler or task can't add
 // one unnoticed. First come the functions that may do each thing.
 claim never uses Mirror.knock except [knocks.flick, knocks.shake, Experiment.arrange]
-claim never uses Mirror.hold except [touch.move, touch.cancel]
+claim never uses Mirror.hold except [touch.move, touch.steer, touch.cancel]
 claim never uses Mirror.tick except [telescope.keep_time]
 claim never uses Mirror.new except [telescope.first_mirror, telescope.start_over]
 

@@ -49,7 +49,23 @@ view SegmentButton(place: Place) {
     style.width="{200.0 * corner_radius / span}%"
     style.height="{100.0 / span}%"
     on.click={if event.click_count == 0 { touch.tap(place, Vector {}) }}
+    on.keydown={
+      if event.shift and arrow_of(event.key) is some(direction) {
+        event.prevent_default()
+        touch.steer(place, direction)
+      }
+    }
+    on.keyup={if not event.shift { touch.lift(touch.keyboard) }}
+    on.blur={touch.cancel(touch.keyboard)}
   ></button>
+}
+
+table arrow_of(key: Str) -> Vector? {
+  "ArrowLeft"  => Vector { x: -1.0 }
+  "ArrowRight" => Vector { x: 1.0 }
+  "ArrowUp"    => Vector { y: -1.0 }
+  "ArrowDown"  => Vector { y: 1.0 }
+  else         => none
 }
 
 fn point_of(event: PointerEvent) -> Vector {

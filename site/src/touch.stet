@@ -21,6 +21,12 @@ const tap_slack = 0.14
 const tilt_for_drag = 4.5
 const push_for_drag = 0.6
 
+// An arrow key adds this much to a tilt.
+const tilt_for_key = 0.25
+
+// The keyboard has a grip too, under an id that no pointer has.
+pub const keyboard = -1
+
 data Grip {
   // This is none for a grip on the frame or the hub.
   place: Place?,
@@ -84,10 +90,23 @@ pub fn press(pointer: Int, point: Vector) {
   cancel(pointer)
   if point.length() > layout.frame_radius + tap_slack { return }
   place = place_under(point)
-  is_taken = place is not none and @grips.any((_, grip) => grip.place == place)
-  if not is_taken {
-    @grips[pointer] = Grip { place, start: point, latest: point }
-  }
+  if place is some(wanted) and is_taken(wanted, pointer) { return }
+  @grips[pointer] = Grip { place, start: point, latest: point }
+}
+
+fn is_taken(place: Place, pointer: Int) -> Bool {
+  @grips.any((other, grip) => other != pointer and grip.place == place)
+}
+
+// Drags a segment one step from the keyboard, which keeps hold of it until `lift` or `cancel`.
+pub fn steer(place: Place, direction: Vector) {
+  claim is_unmoved(old telescope.mirror, telescope.mirror)
+
+  if is_taken(place, keyboard) { return }
+  from = telescope.mirror.at(place).hand else telescope.mirror.at(place).pose.tilt
+  cancel(keyboard)
+  @grips[keyboard] = Grip { place, start: place.center(), latest: place.center(), is_drag: true }
+  telescope.hold(place, (from + direction * tilt_for_key).limited_to(travel))
 }
 
 pub fn move(pointer: Int, point: Vector) {

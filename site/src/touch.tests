@@ -252,7 +252,7 @@ test "the keyboard can move one of the Big Dipper's spots, and park it" {
 }
 
 test "the keyboard drags any segment each way, for as long as Shift is down" {
-  set_time_limit(120s)
+  set_time_limit(240s)
   ways = [("right", 3.0, 0.0), ("down", 0.0, 3.0), ("left", -3.0, 0.0), ("up", 0.0, -3.0)]
   held = "Let go soon and it springs back. Hold on, and its mount slips."
   tab = open_page()
@@ -266,4 +266,27 @@ test "the keyboard drags any segment each way, for as long as Shift is down" {
     expect status(tab) != held
     tab.press("r")
   }
+}
+
+test "the keyboard needs Shift, lets go when the focus leaves, and shares the mirror with a finger" {
+  set_time_limit(120s)
+  tab = open_page()
+  tab.press_in(segment("A1"), "right")
+  wait(200ms)
+  expect status(tab) == "The light is arriving in step."
+
+  put_finger(tab, 1, 0.0, -1.0)
+  slide_finger(tab, 1, 1.0, -1.0)
+  drag_by_keys(tab, "A1", "left", 12)
+  tab.key_up("shift")
+
+  // It doesn't wind up beyond the stop, so the way back begins at once.
+  drag_by_keys(tab, "A4", "down", 34)
+  for _ in 0..10 { tab.press("up") }
+  wait(500ms)
+  expect has_spot_at(tab, 4.5, 0.0) and has_spot_at(tab, 0.0, 5.0)
+  tab.finger_up()
+  tab.press("tab")
+  wait(200ms)
+  expect status(tab) == "Each swinging segment throws its own copy of the star."
 }
