@@ -7,6 +7,7 @@ import ./knocks
 import ./masthead { Masthead }
 import ./mirror { Mirror }
 import ./mirror_view { MirrorView }
+import ./segment { Segment }
 import ./sky_view { SkyView }
 import ./telescope
 import ./toolbar { Toolbar }
@@ -15,7 +16,15 @@ import ./touch
 const config = site.Config { base: "./", wasm: ["site/src/camera"] }
 
 // These list the ways in which the page changes the mirror, so that a new handler or task can't add
-// one unnoticed. First come the functions that may do each thing.
+// one unnoticed. A segment changes only through the mirror's own methods, whose claims say how.
+claim never uses Segment.new except [Mirror.new]
+claim never uses Segment.knock except [Mirror.knock]
+claim never uses Segment.hold except [Mirror.hold]
+claim never uses Segment.switch_motor except [Mirror.switch_motor]
+claim never uses Segment.correct except [Mirror.tick]
+claim never uses Segment.swing except [Mirror.tick]
+
+// Then come the functions that may call each of those.
 claim never uses Mirror.knock except [knocks.flick, knocks.shake, Experiment.arrange]
 claim never uses Mirror.hold except [touch.move, touch.steer, touch.cancel]
 claim never uses Mirror.tick except [telescope.keep_time]

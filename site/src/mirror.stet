@@ -74,14 +74,14 @@ pub fn Mirror.hold(edit self, place: Place, tilt: Vector?) {
   claim identical(@at(place).hand, tilt)
   claim every other: Place { other == place or identical(@at(other), old @at(other)) }
 
-  @segments[Int(place)].hand = tilt
+  @segments[Int(place)].hold(tilt)
 }
 
 pub fn Mirror.switch_motor(edit self, place: Place, is_on: Bool) {
   claim @at(place).is_motor_on == is_on
   claim every other: Place { other == place or identical(@at(other), old @at(other)) }
 
-  @segments[Int(place)].is_motor_on = is_on
+  @segments[Int(place)].switch_motor(is_on)
 }
 
 // Lets a tick pass. `forces` has what's pushing on each segment from outside.

@@ -25,11 +25,20 @@ pub type Segment {
   // How far its motor has moved it in all, which turns the gear in its picture.
   pub readonly distance_driven: F64 = 0.0,
   // The tilt that a hand is holding it at.
-  pub hand: Vector? = none,
-  pub is_motor_on: Bool = true,
+  pub readonly hand: Vector? = none,
+  pub readonly is_motor_on: Bool = true,
 }
+  // These hold for a method that's added later too.
+  claim every pub method except [knock, correct, swing] {
+    identical((@pose, @seat, @speed), (old @pose, old @seat, old @speed))
+  }
+  claim every pub method except [switch_motor] { @is_motor_on == old @is_motor_on }
+  claim every pub method except [hold] { identical(@hand, old @hand) }
 
 pub fn Segment.new(place: Place) -> Segment { Segment { place } }
+
+pub fn Segment.hold(edit self, tilt: Vector?) { @hand = tilt }
+pub fn Segment.switch_motor(edit self, is_on: Bool) { @is_motor_on = is_on }
 
 pub fn Segment.knock(edit self, knock: Knock) {
   claim identical(self, Segment {

@@ -40,10 +40,10 @@ test "no knock takes a segment past its stops" (x: i16, y: i16, piston: i16) {
 // Where a segment comes to rest after it's been held at a tilt of 5.
 fn rest_after_holding(seconds: F64) -> F64 {
   var segment = Segment(:b1)
-  segment.hand = Vector { x: 5.0 }
+  segment.hold(Vector { x: 5.0 })
   swing_for(edit segment, seconds)
   expect segment.pose.tilt.x.is_near(5.0, 0.1)
-  segment.hand = none
+  segment.hold(none)
   swing_for(edit segment, 12.0)
   segment.pose.tilt.x
 }
@@ -55,7 +55,7 @@ test "a correction moves the segment only while its motor is on" {
   var segment = Segment(:a1)
   segment.correct(right)
   expect segment.pose == right and segment.seat == right
-  segment.is_motor_on = false
+  segment.switch_motor(false)
   segment.correct(right)
   expect segment.pose == right and segment.seat == right
 }
