@@ -2,15 +2,15 @@ import site
 import ./commands
 import ./experiment { Experiment }
 import ./experiments_view { ExperimentsView }
-import ./gauges { Gauges }
+import ./gauges { Gauges, SwitchOn }
 import ./knocks
 import ./masthead { Masthead }
 import ./mirror { Mirror }
-import ./mirror_view { MirrorView }
+import ./mirror_view { MirrorView, SegmentButton }
 import ./segment { Segment }
 import ./sky_view { SkyView }
 import ./telescope
-import ./toolbar { Toolbar }
+import ./toolbar { AllAtOnce, Toolbar }
 import ./touch
 
 const config = site.Config { base: "./", wasm: ["site/src/camera"] }
@@ -43,6 +43,21 @@ claim never uses telescope.shove except [touch.move, telescope.shake]
 claim never uses telescope.shake except [touch.lift, commands.press, Toolbar]
 claim never uses telescope.set_up except [ExperimentsView]
 claim never uses telescope.start_over except [commands.press, Masthead]
+
+// Only the player switches a motor or changes a cover.
+claim never uses telescope.toggle_motor except [touch.tap]
+claim never uses telescope.switch_all_motors except [AllAtOnce, SwitchOn]
+claim never uses telescope.toggle_cover except [touch.tap]
+claim never uses telescope.cover_all except [AllAtOnce]
+claim never uses telescope.uncover_all except [AllAtOnce, telescope.start_over]
+
+// Nothing else may act as the player's hand.
+claim never uses touch.tap except [touch.lift, SegmentButton]
+claim never uses touch.steer except [SegmentButton]
+claim never uses touch.press except [MirrorView]
+claim never uses touch.move except [MirrorView]
+claim never uses touch.lift except [MirrorView]
+claim never uses commands.press except [Page]
 
 view Page() {
   <main class="dark" on.keydown={commands.press(event)}>

@@ -28,11 +28,13 @@ pub view Gauges() {
     </dl>
     <p class="hint">
       <span role="status">{@report.condition.sentence()}</span>
-      if @report.condition is :stranded(_) {
-        <button class="link" on.click={telescope.switch_all_motors(true)}>"Switch on"</button>
-      }
+      if @report.condition is :stranded(_) { <SwitchOn/> }
     </p>
   </div>
+}
+
+pub view SwitchOn() {
+  <button class="link" on.click={telescope.switch_all_motors(true)}>"Switch on"</button>
 }
 
 view Count(name: Str, count: Int) {

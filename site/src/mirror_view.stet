@@ -36,7 +36,7 @@ pub view MirrorView() {
 
 // An unseen button lies over each hexagon, for the keyboard and for screen readers. A pointer's
 // presses are heard by the whole mirror, so only a click that came from no pointer counts here.
-view SegmentButton(place: Place) {
+pub view SegmentButton(place: Place) {
   live cover = if telescope.covered.has(place) { ", covered" } else { "" }
   live motor = if telescope.mirror.at(place).is_motor_on { "" } else { ", motor off" }
 

@@ -24,7 +24,7 @@ pub view Toolbar() {
   </div>
 }
 
-view AllAtOnce() {
+pub view AllAtOnce() {
   claim never uses telescope.shake
 
   match touch.tool {
