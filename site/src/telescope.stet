@@ -49,19 +49,32 @@ task keep_time {
 }
 
 pub fn shake() {
+  claim never uses Mirror.at
+  claim never uses Mirror.poses
+
   shove(knocks.random_direction(edit @rng))
   chimes.jangle()
 }
 
 pub fn shove(push: Vector) {
+  claim identical(@covered, old @covered)
+
   @frame.shove(push)
   knocks.shake(edit @mirror, push, edit @rng)
 }
 
-pub fn hold(place: Place, tilt: Vector?) { @mirror.hold(place, tilt) }
+pub fn hold(place: Place, tilt: Vector?) {
+  claim identical(@covered, old @covered)
+
+  @mirror.hold(place, tilt)
+}
 
 // `offset` is where the segment was hit, from its center. A hit near the center can go any way.
 pub fn flick(place: Place, offset: Vector) {
+  claim identical(@covered, old @covered)
+  claim never uses Mirror.at
+  claim never uses Mirror.poses
+
   direction = if offset.length() < 0.15 {
     knocks.random_direction(edit @rng)
   } else {
@@ -69,7 +82,6 @@ pub fn flick(place: Place, offset: Vector) {
   }
 
   knocks.flick(edit @mirror, place, direction, edit @rng)
-  chimes.ring(place)
 }
 
 pub fn toggle_cover(place: Place) {

@@ -76,9 +76,27 @@ pub fn tap(place: Place, offset: Vector) {
   claim if old @tool == :cover { identical(telescope.mirror, old telescope.mirror) }
   claim if old @tool == :motor { is_unmoved(old telescope.mirror, telescope.mirror) }
   claim if old @tool != :cover { telescope.toggle_cover never called }
+  claim if old @tool != :motor { telescope.toggle_motor never called }
+
+  // It changes the one cover or motor that it's meant to, and no other.
+  claim if old @tool == :cover {
+    every other: Place {
+      telescope.covered.has(other) == ((old telescope.covered).has(other) != (other == place))
+    }
+  }
+
+  claim if old @tool == :motor {
+    every other: Place {
+      telescope.mirror.at(other).is_motor_on
+        == ((old telescope.mirror).at(other).is_motor_on != (other == place))
+    }
+  }
 
   match @tool {
-    :flick => telescope.flick(place, offset)
+    :flick => {
+      telescope.flick(place, offset)
+      chimes.ring(place)
+    }
     :cover => telescope.toggle_cover(place)
     :motor => telescope.toggle_motor(place)
   }
@@ -151,6 +169,9 @@ pub fn lift(pointer: Int) {
 // Lets go without tapping.
 pub fn cancel(pointer: Int) {
   claim is_unmoved(old telescope.mirror, telescope.mirror)
+  claim if (old @grips).get(pointer) is some(held) and held.place is some(released) {
+    telescope.mirror.at(released).hand is none
+  }
 
   grip = @grips.swap_remove(pointer) else return
   if grip.place is some(place) { telescope.hold(place, none) }
