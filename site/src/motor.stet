@@ -30,6 +30,12 @@ pub fn correction(readings: [Reading]) -> Pose {
     result.piston < 0.0
   }
 
+  // It never tilts a segment away from all of its neighbors.
+  claim if readings.all(reading => reading.gap.tilt.x >= 0.0) { not (result.tilt.x < 0.0) }
+  claim if readings.all(reading => reading.gap.tilt.x <= 0.0) { not (result.tilt.x > 0.0) }
+  claim if readings.all(reading => reading.gap.tilt.y >= 0.0) { not (result.tilt.y < 0.0) }
+  claim if readings.all(reading => reading.gap.tilt.y <= 0.0) { not (result.tilt.y > 0.0) }
+
   var pull = Pose {}
   for done, reading in readings {
     invariant if done == 0 { pull.piston == 0.0 }

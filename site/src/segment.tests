@@ -37,6 +37,16 @@ test "no knock takes a segment past its stops" (x: i16, y: i16, piston: i16) {
   }
 }
 
+// A stop that sent it anywhere else could be a correction in disguise.
+test "a segment that slips too far rests on the stop that it was heading for" (x: i8, y: i8) {
+  var segment = Segment(:c2)
+  way = Vector.from_angle(F64(y).atan2(F64(x)))
+  side = if x < 0 { -1.0 } else { 1.0 }
+  segment.knock(Knock { kick: Pose {}, slip: Pose { piston: side, tilt: way } * 9.0 })
+  swing_for(edit segment, 20.0)
+  expect (segment.pose - Pose { piston: side, tilt: way } * travel).length() < 0.01
+}
+
 // Where a segment comes to rest after it's been held at a tilt of 5.
 fn rest_after_holding(seconds: F64) -> F64 {
   var segment = Segment(:b1)
