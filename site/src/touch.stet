@@ -157,6 +157,9 @@ pub fn lift(pointer: Int) {
   }
 
   grip = @grips.get(pointer) else return
+
+  // This spares the prover a long search.
+  prove is_on_frame(@grips.get(pointer)) == (grip.place is none)
   cancel(pointer)
   match (grip.place, grip.is_drag) {
     (some(place), false) => tap(place, grip.start - place.center())
@@ -169,6 +172,7 @@ pub fn lift(pointer: Int) {
 // Lets go without tapping.
 pub fn cancel(pointer: Int) {
   claim is_unmoved(old telescope.mirror, telescope.mirror)
+  claim @tool == old @tool
   claim if (old @grips).get(pointer) is some(held) and held.place is some(released) {
     telescope.mirror.at(released).hand is none
   }
