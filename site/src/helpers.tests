@@ -26,6 +26,15 @@ pub fn has_spot_at(tab: BrowserTab, x: F64, y: F64) -> Bool { sky_at(tab, x, y).
 // Only the light of most of the segments, arriving in step, is bright enough to look white.
 pub fn is_middle_white(tab: BrowserTab) -> Bool { sky_at(tab, 0.0, 0.0).b > 250 }
 
+// Where a marker's middle is, as a tilt in the wide view.
+pub fn marker_at(tab: BrowserTab, label: Str) -> (F64, F64) {
+  sky = tab.bounding_box(css(".sky"))
+  box = tab.bounding_box(css(".marker", text: label))
+  x = (box.x + box.width / 2.0 - sky.x) / sky.width
+  y = (box.y + box.height / 2.0 - sky.y) / sky.height
+  ((18.0 * x - 9.0).round_to(1), (18.0 * y - 9.0).round_to(1))
+}
+
 // Turns widths of a segment from the hub into pixels from the top left of the mirror's picture.
 pub fn on_mirror(tab: BrowserTab, x: F64, y: F64) -> (F64, F64) {
   side = tab.bounding_box(css(".mirror")).width
@@ -68,4 +77,25 @@ pub fn leave_close_up(tab: BrowserTab) {
   expect tab.attribute("Close-up", "aria-pressed") == "true"
   tab.click("Close-up")
   wait(200ms)
+}
+
+// The names are shown because they tell just where each spot is.
+pub fn open_dipper() -> BrowserTab {
+  tab = open_page()
+  tab.click("Names")
+  try_experiment(tab, "The Big Dipper")
+  wait(12s)
+  tab
+}
+
+pub const dipper_spots = [
+  ("B6", -6.9, -0.3), ("C6", -4.5, -2.0), ("A1", -2.1, -1.5), ("A2", 0.7, -0.8), ("A3", 1.6, 1.7),
+  ("B3", 5.7, 1.5), ("B2", 6.3, -1.7),
+]
+
+pub fn expect_dipper_intact(tab: BrowserTab) {
+  expect gauges(tab)[2..] == ["7 of 18", "11 of 18"]
+  for (label, x, y) in dipper_spots {
+    expect marker_at(tab, label) == (x, y) and has_spot_at(tab, x, y)
+  }
 }

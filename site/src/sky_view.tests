@@ -1,16 +1,9 @@
-import test_tabs { BrowserTab, css, wait }
-import ./helpers { has_spot_at, open_page, point_at_mirror, sky_at, try_experiment, use_tool }
+import test_tabs { css, wait }
+import ./helpers {
+  has_spot_at, marker_at, open_page, point_at_mirror, sky_at, try_experiment, use_tool,
+}
 
 with test_tabs
-
-// Where a marker's middle is, as a tilt in the wide view.
-fn marker_at(tab: BrowserTab, label: Str) -> (F64, F64) {
-  sky = tab.bounding_box(css(".sky"))
-  box = tab.bounding_box(css(".marker", text: label))
-  x = (box.x + box.width / 2.0 - sky.x) / sky.width
-  y = (box.y + box.height / 2.0 - sky.y) / sky.height
-  ((18.0 * x - 9.0).round_to(1), (18.0 * y - 9.0).round_to(1))
-}
 
 test "each name is on its own spot, and goes when that's covered" {
   set_time_limit(120s)

@@ -1,7 +1,8 @@
 import test_tabs { BrowserTab, TestColor, css, wait }
 import ./helpers {
-  gauges, has_spot_at, is_middle_white, mirror_at, on_mirror, open_page, point_at_mirror, segment,
-  status, tap_mirror, try_experiment, use_tool,
+  dipper_spots, expect_dipper_intact, gauges, has_spot_at, is_middle_white, marker_at, mirror_at,
+  on_mirror, open_dipper, open_page, point_at_mirror, segment, status, tap_mirror, try_experiment,
+  use_tool,
 }
 import ./layout { corners }
 
@@ -289,4 +290,79 @@ test "the keyboard needs Shift, lets go when the focus leaves, and shares the mi
   tab.press("tab")
   wait(200ms)
   expect status(tab) == "Each swinging segment throws its own copy of the star."
+}
+
+// Watches each frame of the next half second, which is longer than a sway to each side.
+fn expect_no_sway(tab: BrowserTab) {
+  for _ in 0..5 {
+    wait(100ms)
+    expect sway(tab) == Vector {}
+  }
+}
+
+test "with Cover or Motor, a tap that misses the hexagons leaves the Big Dipper alone" {
+  set_time_limit(120s)
+  tab = open_dipper()
+  for (tool, x, y) in [("Cover", 0.0, -2.58), ("Motor", 0.0, 0.0), ("Motor", 2.76, 0.0)] {
+    tab.click(tool)
+    tap_mirror(tab, x, y)
+    expect_no_sway(tab)
+    expect_dipper_intact(tab)
+  }
+
+  wait(12s)
+  expect_dipper_intact(tab)
+}
+
+test "with Motor, a drag from off the hexagons does nothing, even after a change to Flick" {
+  set_time_limit(120s)
+  tab = open_dipper()
+  tab.click("Motor")
+  point_at_mirror(tab, 2.45, 0.0)
+  tab.pointer_down()
+  point_at_mirror(tab, 2.45, 1.0)
+  tab.pointer_up()
+  expect_no_sway(tab)
+
+  point_at_mirror(tab, 0.0, 0.0)
+  tab.pointer_down()
+  tab.press("f")
+  expect tab.attribute("Flick", "aria-pressed") == "true"
+  point_at_mirror(tab, 1.0, 0.0)
+  tab.pointer_up()
+  expect_no_sway(tab)
+  expect_dipper_intact(tab)
+}
+
+test "changing to Cover lets go of the frame with no shake, and Flick can then shake it" {
+  set_time_limit(120s)
+  tab = open_dipper()
+  point_at_mirror(tab, 0.0, 0.0)
+  tab.pointer_down()
+  tab.press("c")
+  tab.pointer_up()
+  expect_no_sway(tab)
+  expect_dipper_intact(tab)
+
+  tab.click("Flick")
+  tap_mirror(tab, 0.0, 0.0)
+  wait(200ms)
+  expect sway(tab) != Vector {}
+  wait(1s)
+  expect dipper_spots.all(((label, x, y)) => marker_at(tab, label) != (x, y))
+}
+
+test "the S key and the Shake button shake with every tool" {
+  set_time_limit(120s)
+  tab = open_page()
+  for tool in Tool.all {
+    for is_by_key in [true, false] {
+      tab.click("Start over")
+      use_tool(tab, tool.label, [])
+      expect status(tab) == "The light is arriving in step."
+      if is_by_key { tab.press("s") } else { tab.click("Shake the frame") }
+      wait(500ms)
+      expect status(tab) == "Each swinging segment throws its own copy of the star."
+    }
+  }
 }
