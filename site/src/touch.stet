@@ -1,6 +1,7 @@
 // What a touch on the mirror does. Each finger has a grip of its own, and all points are in widths
 // of a segment from the hub.
 import ./chimes
+import ./frame { Frame }
 import ./layout { Place }
 import ./mirror { Mirror, is_unmoved }
 import ./outline
@@ -69,7 +70,22 @@ fn place_under(point: Vector) -> Place? {
   outline.place_showing(telescope.mirror, point - telescope.frame.offset)
 }
 
-pub fn choose(choice: Tool) { @tool = choice }
+pub fn choose(choice: Tool) {
+  claim @tool == choice
+  claim identical((telescope.mirror, telescope.frame), (old telescope.mirror, old telescope.frame))
+
+  // Cover and Motor let go of the frame, and of nothing else.
+  claim every pointer: Int {
+    before = (old @grips).get(pointer)
+    if choice != :flick and is_on_frame(before) {
+      not @grips.has(pointer)
+    } else {
+      identical(@grips.get(pointer), before)
+    }
+  }
+
+  @tool = choice
+}
 
 // `offset` is where the tap landed, from the segment's center.
 pub fn tap(place: Place, offset: Vector) {
@@ -104,6 +120,7 @@ pub fn tap(place: Place, offset: Vector) {
 
 pub fn press(pointer: Int, point: Vector) {
   claim is_unmoved(old telescope.mirror, telescope.mirror)
+  claim if old @tool != :flick { not is_on_frame(@grips.get(pointer)) }
 
   cancel(pointer)
   if point.length() > layout.frame_radius + tap_slack { return }
@@ -128,10 +145,14 @@ pub fn steer(place: Place, direction: Vector) {
 }
 
 pub fn move(pointer: Int, point: Vector) {
-  // Only dragging the frame knocks anything. A hand on a segment does its work as time passes.
-  claim if not is_on_frame((old @grips).get(pointer)) {
-    is_unmoved(old telescope.mirror, telescope.mirror)
+  // Only dragging the frame with Flick knocks anything or sways it. A hand on a segment does its
+  // work as time passes.
+  claim if old @tool != :flick or not is_on_frame((old @grips).get(pointer)) {
+    is_unmoved(old telescope.mirror, telescope.mirror) and Frame.shove never called
   }
+
+  // A pointer that holds nothing can't pick anything up on its way.
+  claim @grips.has(pointer) == (old @grips).has(pointer)
 
   var grip = @grips.get(pointer) else return
   if not grip.is_drag {
@@ -152,8 +173,10 @@ pub fn move(pointer: Int, point: Vector) {
 }
 
 pub fn lift(pointer: Int) {
-  claim if old @tool != :flick and not is_on_frame((old @grips).get(pointer)) {
-    Mirror.knock never called
+  // With Cover or Motor, nothing is knocked, swayed or jangled, wherever the press was. Nor is it
+  // with any tool, if the pointer holds nothing.
+  claim if old @tool != :flick or not (old @grips).has(pointer) {
+    Mirror.knock never called and Frame.shove never called and chimes.jangle never called
   }
 
   grip = @grips.get(pointer) else return

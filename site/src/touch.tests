@@ -366,3 +366,67 @@ test "the S key and the Shake button shake with every tool" {
     }
   }
 }
+
+// Whether anything has been knocked or swayed since a fresh start.
+fn is_disturbed(tab: BrowserTab) -> Bool {
+  wait(200ms)
+  sway(tab) != Vector {} or gauges(tab)[1] != "0 nm"
+}
+
+test "with Cover or Motor, no tap knocks anything, wherever on the picture it lands" {
+  set_time_limit(120s)
+  tab = open_page()
+  tab.click(each("Cover", "Motor"))
+  for row in -7..=7 {
+    for column in -7..=7 { tap_mirror(tab, F64(column) * 0.39, F64(row) * 0.39) }
+    expect not is_disturbed(tab)
+  }
+}
+
+table key_for(tool: Tool) -> Str {
+  :flick => "f"
+  :cover => "c"
+  :motor => "m"
+}
+
+test "the frame answers a press only if the tool is Flick from its start to its end" {
+  set_time_limit(120s)
+  is_drag = each(false, true)
+  off_hexagons = [(0.0, 0.0), (0.0, -2.58), (2.45, 0.0), (-2.76, 0.0), (1.1, 2.3)]
+  tab = open_page()
+  var presses = 0
+
+  // Flick comes last, since that leaves the mirror disturbed.
+  tools = Tool.all.reversed()
+  for first in tools {
+    for second in tools {
+      for third in tools {
+        (x, y) = off_hexagons[presses % off_hexagons.size]
+        tab.press(key_for(first))
+        point_at_mirror(tab, x, y)
+        tab.pointer_down()
+        tab.press(key_for(second))
+        tab.press(key_for(third))
+        if is_drag { point_at_mirror(tab, 0.0, 1.0) }
+        tab.pointer_up()
+        expect is_disturbed(tab) == [first, second, third].all(tool => tool == :flick)
+        expect gauges(tab)[2..] == ["18 of 18", "18 of 18"]
+        presses += 1
+      }
+    }
+  }
+}
+
+test "changing to Cover takes every finger off the frame, and leaves one on its hexagon" {
+  tab = open_page()
+  put_finger(tab, 1, 0.0, 0.0)
+  put_finger(tab, 2, 0.0, -1.0)
+  put_finger(tab, 3, 2.76, 0.0)
+  tab.press("c")
+  slide_finger(tab, 1, -1.0, 0.0)
+  slide_finger(tab, 2, 1.0, -1.0)
+  tab.finger_up(finger: 1)
+  tab.finger_up(finger: 3)
+  expect_no_sway(tab)
+  expect has_spot_at(tab, 4.5, 0.0)
+}
