@@ -76,7 +76,8 @@ main {
   user-select: none;
   -webkit-user-select: none;
 
-  canvas { border-radius: 50%; cursor: grab }
+  canvas { border-radius: 50% }
+  &.can-shake canvas { cursor: grab }
 }
 
 .segment {

@@ -11,6 +11,7 @@ pub view MirrorView() {
 
   <div
     class="mirror"
+    class.can-shake={touch.tool == :flick}
     role="group"
     aria-label="The mirror"
     on.pointerdown={if event.button == 0 { touch.press(event.id, point_of(event)) }}

@@ -40,25 +40,29 @@ data Grip {
 
 spec fn is_on_frame(grip: Grip?) -> Bool { grip is some(held) and held.place is none }
 
-pub var tool = Tool.flick
+// The keys of `grips` are the pointers' ids.
+type Hands { tool: Tool = :flick, grips: Map<Int, Grip> = Map() }
+  // Only Flick can have hold of the frame.
+  claim every _, grip in @grips { @tool == :flick or grip.place is not none }
 
-// The keys are the pointers' ids.
-var grips = Map<Int, Grip>()
+var hands = Hands {}
+
+pub live tool = @hands.tool
 
 // A segment is held exactly while it's being dragged.
 tested claim Place.all.all(place => {
   (telescope.mirror.at(place).hand is not none)
-    == @grips.any((_, grip) => grip.is_drag and grip.place == place)
+    == @hands.grips.any((_, grip) => grip.is_drag and grip.place == place)
 })
 
 // The segment that a mouse is over.
 var hovered: Place? = none
 
 // The segments whose spots are picked out in the sky.
-pub live in_hand = if @grips.is_empty() {
+pub live in_hand = if @hands.grips.is_empty() {
   Place.all.filter(place => @hovered == place)
 } else {
-  @grips.values().filter_map(grip => grip.place)
+  @hands.grips.values().filter_map(grip => grip.place)
 }
 
 pub fn hover(point: Vector?) {
@@ -71,44 +75,45 @@ fn place_under(point: Vector) -> Place? {
 }
 
 pub fn choose(choice: Tool) {
-  claim @tool == choice
+  claim @hands.tool == choice
   claim identical((telescope.mirror, telescope.frame), (old telescope.mirror, old telescope.frame))
 
   // Cover and Motor let go of the frame, and of nothing else.
   claim every pointer: Int {
-    before = (old @grips).get(pointer)
+    before = (old @hands.grips).get(pointer)
     if choice != :flick and is_on_frame(before) {
-      not @grips.has(pointer)
+      not @hands.grips.has(pointer)
     } else {
-      identical(@grips.get(pointer), before)
+      identical(@hands.grips.get(pointer), before)
     }
   }
 
-  @tool = choice
+  if choice != :flick { @hands.grips.retain((_, grip) => grip.place is not none) }
+  @hands.tool = choice
 }
 
 // `offset` is where the tap landed, from the segment's center.
 pub fn tap(place: Place, offset: Vector) {
-  claim if old @tool == :cover { identical(telescope.mirror, old telescope.mirror) }
-  claim if old @tool == :motor { is_unmoved(old telescope.mirror, telescope.mirror) }
-  claim if old @tool != :cover { telescope.toggle_cover never called }
-  claim if old @tool != :motor { telescope.toggle_motor never called }
+  claim if old @hands.tool == :cover { identical(telescope.mirror, old telescope.mirror) }
+  claim if old @hands.tool == :motor { is_unmoved(old telescope.mirror, telescope.mirror) }
+  claim if old @hands.tool != :cover { telescope.toggle_cover never called }
+  claim if old @hands.tool != :motor { telescope.toggle_motor never called }
 
   // It changes the one cover or motor that it's meant to, and no other.
-  claim if old @tool == :cover {
+  claim if old @hands.tool == :cover {
     every other: Place {
       telescope.covered.has(other) == ((old telescope.covered).has(other) != (other == place))
     }
   }
 
-  claim if old @tool == :motor {
+  claim if old @hands.tool == :motor {
     every other: Place {
       telescope.mirror.at(other).is_motor_on
         == ((old telescope.mirror).at(other).is_motor_on != (other == place))
     }
   }
 
-  match @tool {
+  match @hands.tool {
     :flick => {
       telescope.flick(place, offset)
       chimes.ring(place)
@@ -119,18 +124,18 @@ pub fn tap(place: Place, offset: Vector) {
 }
 
 pub fn press(pointer: Int, point: Vector) {
-  claim is_unmoved(old telescope.mirror, telescope.mirror)
-  claim if old @tool != :flick { not is_on_frame(@grips.get(pointer)) }
+  claim is_unmoved(old telescope.mirror, telescope.mirror) and Frame.shove never called
 
   cancel(pointer)
   if point.length() > layout.frame_radius + tap_slack { return }
   place = place_under(point)
+  if place is none and @hands.tool != :flick { return }
   if place is some(wanted) and is_taken(wanted, pointer) { return }
-  @grips[pointer] = Grip { place, start: point, latest: point }
+  @hands.grips[pointer] = Grip { place, start: point, latest: point }
 }
 
 fn is_taken(place: Place, pointer: Int) -> Bool {
-  @grips.any((other, grip) => other != pointer and grip.place == place)
+  @hands.grips.any((other, grip) => other != pointer and grip.place == place)
 }
 
 // Drags a segment one step from the keyboard, which keeps hold of it until `lift` or `cancel`.
@@ -140,21 +145,27 @@ pub fn steer(place: Place, direction: Vector) {
   if is_taken(place, keyboard) { return }
   from = telescope.mirror.at(place).hand else telescope.mirror.at(place).pose.tilt
   cancel(keyboard)
-  @grips[keyboard] = Grip { place, start: place.center(), latest: place.center(), is_drag: true }
+  @hands.grips[keyboard] = Grip {
+    place,
+    start: place.center(),
+    latest: place.center(),
+    is_drag: true,
+  }
+
   telescope.hold(place, (from + direction * tilt_for_key).limited_to(travel))
 }
 
 pub fn move(pointer: Int, point: Vector) {
   // Only dragging the frame with Flick knocks anything or sways it. A hand on a segment does its
   // work as time passes.
-  claim if old @tool != :flick or not is_on_frame((old @grips).get(pointer)) {
+  claim if old @hands.tool != :flick or not is_on_frame((old @hands.grips).get(pointer)) {
     is_unmoved(old telescope.mirror, telescope.mirror) and Frame.shove never called
   }
 
   // A pointer that holds nothing can't pick anything up on its way.
-  claim @grips.has(pointer) == (old @grips).has(pointer)
+  claim @hands.grips.has(pointer) == (old @hands.grips).has(pointer)
 
-  var grip = @grips.get(pointer) else return
+  var grip = @hands.grips.get(pointer) else return
   if not grip.is_drag {
     if (point - grip.start).length() <= tap_slack { return }
     grip.is_drag = true
@@ -169,20 +180,20 @@ pub fn move(pointer: Int, point: Vector) {
   }
 
   grip.latest = point
-  @grips[pointer] = grip
+  @hands.grips[pointer] = grip
 }
 
 pub fn lift(pointer: Int) {
   // With Cover or Motor, nothing is knocked, swayed or jangled, wherever the press was. Nor is it
   // with any tool, if the pointer holds nothing.
-  claim if old @tool != :flick or not (old @grips).has(pointer) {
+  claim if old @hands.tool != :flick or not (old @hands.grips).has(pointer) {
     Mirror.knock never called and Frame.shove never called and chimes.jangle never called
   }
 
-  grip = @grips.get(pointer) else return
+  grip = @hands.grips.get(pointer) else return
 
   // This spares the prover a long search.
-  prove is_on_frame(@grips.get(pointer)) == (grip.place is none)
+  prove is_on_frame(@hands.grips.get(pointer)) == (grip.place is none)
   cancel(pointer)
   match (grip.place, grip.is_drag) {
     (some(place), false) => tap(place, grip.start - place.center())
@@ -195,17 +206,17 @@ pub fn lift(pointer: Int) {
 // Lets go without tapping.
 pub fn cancel(pointer: Int) {
   claim is_unmoved(old telescope.mirror, telescope.mirror)
-  claim @tool == old @tool
-  claim if (old @grips).get(pointer) is some(held) and held.place is some(released) {
+  claim @hands.tool == old @hands.tool
+  claim if (old @hands.grips).get(pointer) is some(held) and held.place is some(released) {
     telescope.mirror.at(released).hand is none
   }
 
-  grip = @grips.swap_remove(pointer) else return
+  grip = @hands.grips.swap_remove(pointer) else return
   if grip.place is some(place) { telescope.hold(place, none) }
 }
 
 pub fn cancel_all() {
-  for pointer in @grips.keys() { cancel(pointer) }
+  for pointer in @hands.grips.keys() { cancel(pointer) }
 }
 
 // A button that's let go in another window may never be reported.

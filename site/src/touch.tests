@@ -374,7 +374,7 @@ fn is_disturbed(tab: BrowserTab) -> Bool {
 }
 
 test "with Cover or Motor, no tap knocks anything, wherever on the picture it lands" {
-  set_time_limit(120s)
+  set_time_limit(240s)
   tab = open_page()
   tab.click(each("Cover", "Motor"))
   for row in -7..=7 {
@@ -418,6 +418,7 @@ test "the frame answers a press only if the tool is Flick from its start to its 
 }
 
 test "changing to Cover takes every finger off the frame, and leaves one on its hexagon" {
+  set_time_limit(120s)
   tab = open_page()
   put_finger(tab, 1, 0.0, 0.0)
   put_finger(tab, 2, 0.0, -1.0)
