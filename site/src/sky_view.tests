@@ -1,7 +1,8 @@
-import test_tabs { css, wait }
+import test_tabs { BrowserTab, css, wait }
 import ./helpers {
-  has_spot_at, marker_at, open_page, point_at_mirror, sky_at, try_experiment, use_tool,
+  gauges, has_spot_at, marker_at, open_page, point_at_mirror, sky_at, try_experiment, use_tool,
 }
+import ./layout { Place }
 
 with test_tabs
 
@@ -42,4 +43,48 @@ test "a name stays on its spot in the close-up" {
   wait(12s)
   expect marker_at(tab, "A1") == (-5.6, -4.0)
   expect sky_at(tab, -5.6, -4.0).r > 100 and sky_at(tab, -5.6, 4.0).r < 30
+}
+
+const star_buttons = ["Names", "Close-up", "Slow"]
+
+fn expect_buttons_clear_of_star(tab: BrowserTab) {
+  picture = tab.bounding_box(css(".sky canvas"))
+  for button in star_buttons { expect not tab.bounding_box(button).overlaps(picture) }
+}
+
+test "a spot that's parked as low as it goes is clear of the star's buttons, which still work" {
+  set_time_limit(120s)
+  (width, height) = each((320, 640), (390, 844), (1366, 800))
+  tab = open_page()
+  tab.resize(width, height)
+  tab.click("Motor")
+  tab.click("All off")
+  point_at_mirror(tab, 0.0, -1.0)
+  tab.pointer_down()
+  point_at_mirror(tab, 0.0, 1.5)
+  wait(6s)
+  tab.pointer_up()
+  wait(4s)
+  expect gauges(tab)[0] == "89%" and has_spot_at(tab, 0.0, 7.5)
+  expect_buttons_clear_of_star(tab)
+  for button in star_buttons {
+    tab.click(button)
+    expect tab.attribute(button, "aria-pressed") == "true"
+  }
+}
+
+test "on a small phone, all eighteen stars are clear of the buttons, and in view with the mirror" {
+  set_time_limit(120s)
+  tab = open_page()
+  tab.resize(320, 640)
+  try_experiment(tab, "Eighteen stars")
+  wait(12s)
+  for place in Place.all {
+    expect has_spot_at(tab, place.center().x * 3.2, place.center().y * 3.2)
+  }
+
+  expect_buttons_clear_of_star(tab)
+  for box in tab.bounding_boxes(css(".sky canvas, .mirror")) {
+    expect box.y > -1.0 and box.y + box.height <= 640.0
+  }
 }
