@@ -1,4 +1,4 @@
-import test_tabs { BrowserTab, css, wait }
+import test_tabs { BrowserTab, css, open_blank_tab, wait }
 import ./helpers {
   gauges, has_spot_at, marker_at, open_page, point_at_mirror, sky_at, try_experiment, use_tool,
 }
@@ -86,5 +86,53 @@ test "on a small phone, all eighteen stars are clear of the buttons, and in view
   expect_buttons_clear_of_star(tab)
   for box in tab.bounding_boxes(css(".sky canvas, .mirror")) {
     expect box.y > -1.0 and box.y + box.height <= 640.0
+  }
+}
+
+// The buttons are larger on a touch screen.
+fn open_on_device(has_touch_screen: Bool) -> BrowserTab {
+  tab = open_blank_tab()
+  if has_touch_screen { tab.add_touch_screen() }
+  tab.visit("/")
+  tab.set_frame_rate(10)
+  tab
+}
+
+// The sizes lie on both sides of each one at which the style sheet changes its layout.
+test "no button lies over the star's picture, at any size of window" {
+  set_time_limit(120s)
+  tab = open_on_device(each(false, true))
+
+  // These bring out All off, All on and Switch on.
+  try_experiment(tab, "Out of step")
+  tab.click("Motor")
+  wait(1s)
+  expect tab.is_visible("Switch on")
+  for width in [240, 320, 352, 353, 390, 480, 481, 576, 577, 700, 844, 1024, 1366, 2560] {
+    for height in [240, 390, 512, 513, 640, 844, 1440] {
+      tab.resize(width, height)
+      picture = tab.bounding_box(css(".sky canvas"))
+      expect tab.bounding_boxes(css("button")).filter(box => box.overlaps(picture)) == []
+    }
+  }
+}
+
+test "the star, its buttons and the mirror fit on one screen, with the buttons just under the star" {
+  set_time_limit(120s)
+  tab = open_on_device(each(false, true))
+  for (width, height) in [(320, 640), (390, 844), (1366, 800)] {
+    tab.resize(width, height)
+    expect not tab.overflows_horizontally(css("html"))
+    for box in tab.bounding_boxes(css(".sky canvas, .sky-options button, .mirror")) {
+      expect box.x >= 0.0 and box.x + box.width <= F64(width)
+      expect box.y >= 0.0 and box.y + box.height <= F64(height)
+    }
+
+    picture = tab.bounding_box(css(".sky canvas"))
+    for button in star_buttons {
+      box = tab.bounding_box(button)
+      expect 0.0 <= box.y - (picture.y + picture.height) <= 16.0
+      expect box.x >= picture.x and box.x + box.width <= picture.x + picture.width
+    }
   }
 }
