@@ -19,7 +19,7 @@ body {
 /* The two views are as large as they can be while they and their controls fit in the window. */
 main {
   --gutter: clamp(1rem, 3vw, 2.5rem);
-  --view: clamp(min(28rem, 100dvh - 5rem), 100dvh - 18.5rem, 52rem);
+  --view: clamp(min(28rem, 100dvh - 5rem), 100dvh - 20.5rem, 52rem);
   background: none;
   box-sizing: content-box;
   max-width: calc(2 * var(--view) + var(--gutter));
@@ -59,8 +59,8 @@ main {
 
 .stage {
   display: grid;
-  grid-template: "mirror sky" "toolbar gauges" / minmax(0, 1fr) minmax(0, 1fr);
-  gap: 0.75rem var(--gutter);
+  grid-template: "mirror sky" "toolbar sky-options" "toolbar gauges" 1fr / minmax(0, 1fr) minmax(0, 1fr);
+  gap: 0.4rem var(--gutter);
 }
 
 .mirror, .sky {
@@ -126,14 +126,15 @@ main {
   &.in-hand { outline: 1px solid rgb(255 255 255 / 0.7) }
 }
 
+/* A spot can be parked anywhere in the picture, so these stay outside it. */
 .sky-options {
-  position: absolute;
-  inset: auto 0.4rem 0.4rem;
+  grid-area: sky-options;
   display: flex;
-  justify-content: end;
+  flex-wrap: wrap;
+  justify-content: center;
   gap: 0.2rem;
 
-  button { color: #b9c2de; background: rgb(7 10 21 / 0.6) }
+  button { padding-inline: 0.5rem; color: #b9c2de }
   [aria-pressed="true"] { color: var(--primary); background: rgb(38 46 71 / 0.8) }
 }
 
@@ -214,7 +215,7 @@ main {
 /* In an upright window the star goes above the mirror, where a hand doesn't hide it. */
 @media (max-width: 36rem), (orientation: portrait) {
   main {
-    --view: max(16rem, (100dvh - 8rem) / 2);
+    --view: max(16rem, (100dvh - 10rem) / 2);
     display: flex;
     flex-direction: column;
     gap: 0.4rem;
@@ -241,6 +242,11 @@ main {
 
 @media (max-width: 30rem) {
   .toolbar .segmented svg { display: none }
+}
+
+/* This makes room for Shake beside the tools. */
+@media (max-width: 22rem) {
+  .toolbar svg { display: none }
 }
 
 /* On a phone that's on its side, the views come before everything else. */

@@ -11,17 +11,17 @@ pub view SkyView() {
   <div id="sky" class="sky">
     <Film key={settings.lens} lens={settings.lens}/>
     for beam in telescope.beams key beam.place { <Marker beam={beam}/> }
-    <div class="sky-options">
-      <Toggle is_on={settings.shows_names} on.click={settings.toggle_names()}>
-        <Icon name={icons.tag}/>"Names"
-      </Toggle>
-      <Toggle is_on={settings.lens == :close} on.click={settings.toggle_lens()}>
-        <Icon name={icons.zoom_in}/>"Close-up"
-      </Toggle>
-      <Toggle is_on={settings.is_slow} on.click={settings.toggle_slow()}>
-        <Icon name={icons.snail}/>"Slow"
-      </Toggle>
-    </div>
+  </div>
+  <div class="sky-options">
+    <Toggle is_on={settings.shows_names} on.click={settings.toggle_names()}>
+      <Icon name={icons.tag}/>"Names"
+    </Toggle>
+    <Toggle is_on={settings.lens == :close} on.click={settings.toggle_lens()}>
+      <Icon name={icons.zoom_in}/>"Close-up"
+    </Toggle>
+    <Toggle is_on={settings.is_slow} on.click={settings.toggle_slow()}>
+      <Icon name={icons.snail}/>"Slow"
+    </Toggle>
   </div>
 }
 
