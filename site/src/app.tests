@@ -1,8 +1,9 @@
 import test_tabs { BrowserTab, TestColor, becomes_true, css, wait }
 import ./helpers {
-  gauges, has_spot_at, is_middle_white, mirror_at, open_page, segment, sky_at, tap_mirror,
-  try_experiment, use_tool,
+  expect_dipper_intact, gauges, has_spot_at, is_middle_white, mirror_at, open_dipper, open_page,
+  segment, sky_at, status, tap_mirror, try_experiment, use_tool,
 }
+import ./layout { Place }
 
 with test_tabs
 
@@ -141,4 +142,17 @@ test "a gear turns only while its motor works" {
     now = gear_colors(tab, 0.0, -1.0)
     [0, 1, 2, 3, 4, 5, 6].any(i => (now[i].r - before[i].r).abs() > 60)
   })
+}
+
+// README.md says how long this watches.
+test "left alone for two minutes, the page keeps the Big Dipper just as it is" {
+  set_time_limit(240s)
+  tab = open_dipper()
+  covers_and_switches = Place.all.map(place => tab.name_of(segment(place.label)))
+  for _ in 0..12 {
+    wait(10s)
+    expect_dipper_intact(tab)
+    expect status(tab) == "7 segments are out of line, and their motors are off."
+    expect Place.all.map(place => tab.name_of(segment(place.label))) == covers_and_switches
+  }
 }
