@@ -84,3 +84,16 @@ test "all the covers or motors can be changed at once" {
   tab.click("Uncover all")
   expect gauges(tab)[2..] == ["18 of 18", "18 of 18"]
 }
+
+test "an experiment moves mounts whose motors are off" {
+  set_time_limit(120s)
+  tab = open_page()
+  tab.click("Motor")
+  tab.click("All off")
+  tab.click("Shake the frame")
+  wait(12s)
+  expect status(tab) == "18 segments are out of line, and their motors are off."
+  try_experiment(tab, "Two mirrors")
+  wait(12s)
+  expect gauges(tab)[0] == "100%" and gauges(tab)[2..] == ["2 of 18", "18 of 18"]
+}
