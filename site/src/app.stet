@@ -10,6 +10,7 @@ import ./mirror_view { MirrorView, SegmentButton }
 import ./segment { Segment }
 import ./sky_view { SkyView }
 import ./telescope
+import ./timekeeper
 import ./toolbar { AllAtOnce, Toolbar }
 import ./touch
 
@@ -27,7 +28,8 @@ claim never uses Segment.swing except [Mirror.tick]
 // Then come the functions that may call each of those.
 claim never uses Mirror.knock except [knocks.flick, knocks.shake, Experiment.arrange]
 claim never uses Mirror.hold except [touch.move, touch.steer, touch.cancel]
-claim never uses Mirror.tick except [telescope.keep_time]
+claim never uses Mirror.tick except [telescope.tick]
+claim never uses telescope.tick except [timekeeper.keep_time]
 claim never uses Mirror.new except [telescope.first_mirror, telescope.start_over]
 
 claim never uses Mirror.switch_motor except [

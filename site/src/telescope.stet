@@ -8,15 +8,10 @@ import ./knocks
 import ./layout { Place }
 import ./mirror { Mirror, is_unmoved }
 import ./settings
-import ./ticks
+import ./ticks { Tick }
 import ./touch
 import ./vector { Vector }
 import ./wind { Wind }
-
-// A hidden tab gets no frames, so a longer gap between two counts as this many seconds.
-const longest_frame = 0.1
-
-const slowdown = 5.0
 
 pub var mirror = first_mirror()
 pub var covered = Set<Place>()
@@ -29,23 +24,23 @@ pub live beams = reflect(@mirror.poses(), @covered)
 // This has a name so that app.stet can say who else may make a mirror.
 fn first_mirror() -> Mirror { Mirror() }
 
-task keep_time {
+// All that happens to a telescope that's left alone. `time` is how many seconds it has had so far.
+pub fn tick(time: F64, seconds: Tick) {
+  claim identical(@covered, old @covered)
+  claim every place: Place {
+    (was, now) = ((old @mirror).at(place), @mirror.at(place))
+    now.is_motor_on == was.is_motor_on
+      and identical(now.hand, was.hand)
+      and (was.is_motor_on or was.hand is not none or identical(now.seat, was.seat))
+  }
+
   // The only force from outside is the wind.
   claim before Mirror.tick(_, forces, _) {
     last Wind.forces returned wind and identical(forces, wind)
   }
 
-  var last_frame = await Window.next_frame(), time = 0.0
-  loop {
-    now = await Window.next_frame()
-    seconds = min((now - last_frame) / 1000.0, longest_frame)
-    last_frame = now
-    for tick in ticks.split(if settings.is_slow { seconds / slowdown } else { seconds }) {
-      @mirror.tick(settings.wind.forces(time), tick)
-      @frame.tick(tick)
-      time += tick
-    }
-  }
+  @mirror.tick(settings.wind.forces(time), seconds)
+  @frame.tick(seconds)
 }
 
 pub fn shake() {
