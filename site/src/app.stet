@@ -1,4 +1,6 @@
+import runs
 import site
+import widgets/shortcuts
 import ./commands
 import ./experiment { Experiment }
 import ./experiments_view { ExperimentsView }
@@ -60,6 +62,21 @@ claim never uses touch.press except [MirrorView]
 claim never uses touch.move except [MirrorView]
 claim never uses touch.lift except [MirrorView]
 claim never uses commands.press except [Page]
+
+// Nothing else may wait for a time, a frame or the window, so nothing else can act on a delay. None
+// of these is in telescope.stet, or may call a control's functions.
+claim never uses runs.sleep except [Gauges]
+claim never uses Timer
+
+claim never uses Window except [
+  timekeeper.keep_time,
+  mirror_view.paint,
+  sky_view.film,
+  touch.let_go_on_blur,
+  Window.matches_media,
+  Window.scroll_into_view,
+  shortcuts.Sheet,
+]
 
 view Page() {
   <main class="dark" on.keydown={commands.press(event)}>

@@ -1,4 +1,5 @@
 // The figures under the star.
+import runs
 import ./layout { Place, segment_count }
 import ./report { Report }
 import ./telescope
@@ -34,6 +35,9 @@ pub view Gauges() {
 }
 
 pub view SwitchOn() {
+  // Gauges may sleep, but this part of it can switch motors, so it may not.
+  claim never uses runs.sleep
+
   <button class="link" on.click={telescope.switch_all_motors(true)}>"Switch on"</button>
 }
 

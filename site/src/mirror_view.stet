@@ -74,6 +74,11 @@ fn point_of(event: PointerEvent) -> Vector {
 }
 
 fn paint(canvas: HTMLCanvasElement) {
+  // This runs with no player, so it may not act as a hand, though the rest of MirrorView may.
+  claim never uses touch.press
+  claim never uses touch.move
+  claim never uses touch.lift
+
   pen = canvas.get_context("2d") else return
   loop {
     mirror_picture.draw(pen, telescope.mirror, telescope.covered)
