@@ -61,7 +61,7 @@ claim never uses touch.steer except [SegmentButton]
 claim never uses touch.press except [MirrorView]
 claim never uses touch.move except [MirrorView]
 claim never uses touch.lift except [MirrorView]
-claim never uses commands.press except [Page]
+claim never uses commands.press except [Keys]
 
 // Nothing else may wait for a time, a frame or the window, so nothing else can act on a delay. None
 // of these is in telescope.stet, or may call a control's functions.
@@ -79,7 +79,7 @@ claim never uses Window except [
 ]
 
 view Page() {
-  <main class="dark" on.keydown={commands.press(event)}>
+  <Keys>
     <Masthead/>
     <div class="stage">
       <MirrorView/>
@@ -88,5 +88,10 @@ view Page() {
       <Gauges/>
     </div>
     <ExperimentsView/>
-  </main>
+  </Keys>
+}
+
+// This is apart from Page so that the views inside it aren't allowed to make up a key press.
+view Keys(children: view()) {
+  <main class="dark" on.keydown={commands.press(event)}>children()</main>
 }
