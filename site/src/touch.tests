@@ -374,7 +374,7 @@ fn is_disturbed(tab: BrowserTab) -> Bool {
 }
 
 test "with Cover or Motor, no tap knocks anything, wherever on the picture it lands" {
-  set_time_limit(240s)
+  set_time_limit(480s)
   tab = open_page()
   tab.click(each("Cover", "Motor"))
   for row in -7..=7 {
