@@ -22,6 +22,7 @@ const config = site.Config { base: "./", wasm: ["site/src/camera"] }
 // one unnoticed. A segment changes only through the mirror's own methods, whose claims say how.
 claim never uses Segment.new except [Mirror.new]
 claim never uses Segment.knock except [Mirror.knock]
+claim never uses Segment.nudge except [Mirror.nudge]
 claim never uses Segment.hold except [Mirror.hold]
 claim never uses Segment.switch_motor except [Mirror.switch_motor]
 claim never uses Segment.correct except [Mirror.tick]

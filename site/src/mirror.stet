@@ -2,7 +2,7 @@
 import ./layout { Place, segment_count }
 import ./motor { Reading }
 import ./pose { Pose }
-import ./segment { Knock, Segment }
+import ./segment { Knock, Segment, travel }
 import ./sensors
 import ./ticks { Tick }
 import ./vector { Vector }
@@ -10,8 +10,8 @@ import ./vector { Vector }
 pub type Mirror { segments: List<Segment> }
   claim @segments.size == segment_count
   claim every i, segment in @segments { Int(segment.place) == i }
-  // Only a knock or the passing of time moves anything. That holds for a method that's added later.
-  claim every method except [knock, tick] { is_unmoved(old self, self) }
+  // Only a knock, a nudge or time moves anything. That holds for a method that's added later.
+  claim every method except [knock, nudge, tick] { is_unmoved(old self, self) }
   claim every method except [switch_motor] {
     every place: Place { @at(place).is_motor_on == old @at(place).is_motor_on }
   }
@@ -25,6 +25,16 @@ pub spec fn is_unmoved(before: Mirror, after: Mirror) -> Bool {
     (was, now) = (before.at(place), after.at(place))
     identical((now.pose, now.seat, now.speed), (was.pose, was.seat, was.speed))
   }
+}
+
+// The segment at `place` has moved by just `step`, with no change of speed, and no other has
+// changed at all.
+pub spec fn is_nudged(before: Mirror, after: Mirror, place: Place, step: Pose) -> Bool {
+  (was, now) = (before.at(place), after.at(place))
+  identical(now.seat, was.seat + step)
+    and identical(now.pose, (was.pose + step).limited_to(travel))
+    and identical(now.speed, was.speed)
+    and every other: Place { other == place or identical(after.at(other), before.at(other)) }
 }
 
 pub fn Mirror.new() -> Mirror {
@@ -67,6 +77,13 @@ pub fn Mirror.knock(edit self, place: Place, knock: Knock) {
   claim every other: Place { other == place or identical(@at(other), old @at(other)) }
 
   @segments[Int(place)].knock(knock)
+}
+
+// Returns whether it did anything.
+pub fn Mirror.nudge(edit self, place: Place, step: Pose) -> Bool {
+  claim if result { is_nudged(old self, self, place, step) } else { is_unmoved(old self, self) }
+
+  @segments[Int(place)].nudge(step)
 }
 
 // Holds a segment at a tilt, or lets go of it if that's none.

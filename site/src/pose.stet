@@ -1,5 +1,8 @@
 import ./vector { Vector }
 
+// The light is infrared, of 2,000 nm. It goes in and comes back, so half of that makes a wave.
+pub const nanometers_per_wave = 1000.0
+
 // How a segment lies, told by what that does to its light. At zero, it's perfectly in line.
 // - `piston` is how far ahead it puts the light, in waves.
 // - `tilt` is how many more waves that comes to across its width. A tilt of 1 moves its spot by
@@ -19,6 +22,6 @@ pub fn Pose.limited_to(self, largest: F64) -> Pose {
   Pose { piston: @piston.clamp(-largest, largest), tilt: @tilt.limited_to(largest) }
 }
 
-pub spec fn Pose.is_within(self, largest: F64) -> Bool {
+pub fn Pose.is_within(self, largest: F64) -> Bool {
   -largest <= @piston <= largest and (@tilt.x * @tilt.x + @tilt.y * @tilt.y).sqrt() <= largest
 }

@@ -4,11 +4,8 @@ import ./beams { Beam }
 import ./diffraction { Color, brightness_in_middle }
 import ./layout { Neighbor, Place, corner_radius }
 import ./mirror { Mirror }
-import ./pose { Pose }
+import ./pose { Pose, nanometers_per_wave }
 import ./sensors
-
-// The light is infrared, of 2,000 nm. It goes in and comes back, so half of that makes a wave.
-const nanometers_per_wave = 1000.0
 
 pub type Condition = dark | held | dancing | stranded(count: Int) | gathering | unattended | sharp
 

@@ -1,5 +1,5 @@
 // One hexagon on its springs. The springs stand on a seat, which a knock can make slip, and which
-// only the motor can bring back.
+// only the motor or the player can bring back.
 import math { tau }
 import ./layout { Place, segment_count }
 import ./pose { Pose }
@@ -8,6 +8,9 @@ import ./vector { Vector }
 
 // Stops keep a segment within this piston and tilt, so that its spot stays in the wide view.
 pub const travel = 7.5
+
+// Fine nudges don't add up exactly, so a seat that's over by no more than this is at its stop.
+const rounding = 1e-9
 
 // These are rates, for each second.
 const friction = 1.1
@@ -29,7 +32,7 @@ pub type Segment {
   pub readonly is_motor_on: Bool = true,
 }
   // These hold for a method that's added later too.
-  claim every pub method except [knock, correct, swing] {
+  claim every pub method except [knock, nudge, correct, swing] {
     identical((@pose, @seat, @speed), (old @pose, old @seat, old @speed))
   }
   claim every pub method except [switch_motor] { @is_motor_on == old @is_motor_on }
@@ -49,6 +52,23 @@ pub fn Segment.knock(edit self, knock: Knock) {
 
   @speed += knock.kick
   @seat = (@seat + knock.slip).limited_to(travel)
+}
+
+// The player's own adjustment, which pays no heed to the motor. Returns whether it did anything.
+pub fn Segment.nudge(edit self, step: Pose) -> Bool {
+  claim result == (old @hand is none and (old @seat + step).is_within(travel + rounding))
+  claim if not result { identical(self, old self) }
+  claim if result {
+    identical(self, Segment { ..old self, seat: old @seat + step, pose: @pose })
+  }
+
+  // The hexagon goes with its seat, unless it has swung so far out that it meets a stop.
+  claim if result { identical(@pose, (old @pose + step).limited_to(travel)) }
+
+  if @hand is not none or not (@seat + step).is_within(travel + rounding) { return false }
+  @seat += step
+  @pose = (@pose + step).limited_to(travel)
+  true
 }
 
 // Moves the seat, which carries the springs and the hexagon with it. This is all that a motor can
