@@ -61,6 +61,11 @@ main {
   display: grid;
   grid-template: "mirror sky" "toolbar sky-options" "toolbar gauges" 1fr / minmax(0, 1fr) minmax(0, 1fr);
   gap: 0.4rem var(--gutter);
+
+  &:has(.nudges) {
+    grid-template-areas: "mirror sky" "toolbar sky-options" "toolbar gauges" "nudges gauges" "readings .";
+    grid-template-rows: none;
+  }
 }
 
 .mirror, .sky {
@@ -154,6 +159,35 @@ main {
   color: var(--muted-foreground);
 
   .link { margin-inline-start: 0.7rem }
+}
+
+.nudges {
+  grid-area: nudges;
+  display: flex;
+  flex-wrap: wrap;
+  justify-content: center;
+  align-items: center;
+  gap: 0.25rem;
+
+  /* Quick taps on one button would otherwise zoom the page. */
+  button { padding-inline: 0.5rem; touch-action: manipulation }
+}
+
+.readings {
+  grid-area: readings;
+  display: grid;
+  grid-template-columns: 6rem minmax(0, 1fr);
+  gap: 0.25rem 0.75rem;
+  font-size: 0.9rem;
+  font-variant-numeric: tabular-nums;
+  line-height: 1.25;
+  white-space: nowrap;
+
+  h2 { font: 400 0.72rem/1.25 var(--font-sans); letter-spacing: normal }
+  h2, dt { color: var(--muted-foreground) }
+  h2, p, dl, dd { margin: 0 }
+  strong { color: var(--cream) }
+  dl { display: grid; grid-template-columns: repeat(auto-fill, minmax(3.3rem, 1fr)); gap: 0 0.25rem }
 }
 
 .gauges {

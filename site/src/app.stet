@@ -15,6 +15,8 @@ import ./telescope
 import ./timekeeper
 import ./toolbar { AllAtOnce, Toolbar }
 import ./touch
+import ./tuner
+import ./tuner_view { Nudges, Readings }
 
 const config = site.Config { base: "./", wasm: ["site/src/camera"] }
 
@@ -30,6 +32,7 @@ claim never uses Segment.swing except [Mirror.tick]
 
 // Then come the functions that may call each of those.
 claim never uses Mirror.knock except [knocks.flick, knocks.shake, Experiment.arrange]
+claim never uses Mirror.nudge except [telescope.nudge]
 claim never uses Mirror.hold except [touch.move, touch.steer, touch.cancel]
 claim never uses Mirror.tick except [telescope.tick]
 claim never uses telescope.tick except [timekeeper.keep_time]
@@ -59,6 +62,8 @@ claim never uses telescope.uncover_all except [AllAtOnce, telescope.start_over]
 // Nothing else may act as the player's hand.
 claim never uses touch.tap except [touch.lift, SegmentButton]
 claim never uses touch.steer except [SegmentButton]
+claim never uses telescope.nudge except [tuner.nudge]
+claim never uses tuner.nudge except [Nudges]
 claim never uses touch.press except [MirrorView]
 claim never uses touch.move except [MirrorView]
 claim never uses touch.lift except [MirrorView]
@@ -86,6 +91,10 @@ view Page() {
       <MirrorView/>
       <SkyView/>
       <Toolbar/>
+      if touch.tool == :tune {
+        <Nudges/>
+        <Readings/>
+      }
       <Gauges/>
     </div>
     <ExperimentsView/>

@@ -11,6 +11,7 @@ pub const all: List<Command<Action>> = [
   Command { id: :choose(:flick), label: "Taps flick", keys: "f" },
   Command { id: :choose(:cover), label: "Taps cover", keys: "c" },
   Command { id: :choose(:motor), label: "Taps switch motors", keys: "m" },
+  Command { id: :choose(:tune), label: "Taps choose what to tune", keys: "t" },
   Command { id: :names, label: "Name the spots", keys: "n" },
   Command { id: :close_up, label: "Close-up", keys: "z" },
   Command { id: :slow, label: "Slow motion", keys: "l" },

@@ -6,8 +6,8 @@ with test_tabs
 test "each toggle's key presses its button, once however long it's held" {
   tab = open_page()
   keys = [
-    ("c", "Cover"), ("m", "Motor"), ("f", "Flick"), ("n", "Names"), ("z", "Close-up"),
-    ("l", "Slow"),
+    ("c", "Cover"), ("m", "Motor"), ("t", "Tune"), ("f", "Flick"), ("n", "Names"),
+    ("z", "Close-up"), ("l", "Slow"),
   ]
   for (key, button) in keys {
     expect tab.attribute(button, "aria-pressed") == "false"

@@ -1,5 +1,6 @@
 // Steps and questions that the page's tests share.
 import test_tabs { BrowserTab, TestColor, css, open_tab, wait }
+import ./vector { Vector }
 
 // Ten frames a second is the fewest at which the telescope keeps real time. The wind is stopped, so
 // that only the test moves the mirror.
@@ -57,6 +58,30 @@ pub fn tap_mirror(tab: BrowserTab, x: F64, y: F64) {
   tab.pointer_up()
 }
 
+pub fn put_finger(tab: BrowserTab, finger: Int, x: F64, y: F64) {
+  (left, top) = on_mirror(tab, x, y)
+  tab.finger_down(css(".mirror"), left, top, finger: finger)
+}
+
+pub fn slide_finger(tab: BrowserTab, finger: Int, x: F64, y: F64) {
+  (left, top) = on_mirror(tab, x, y)
+  tab.finger_move(css(".mirror"), left, top, finger: finger)
+}
+
+// How far the picture has swayed with the frame.
+pub fn sway(tab: BrowserTab) -> Vector {
+  (still, swayed) = (tab.bounding_box(css(".mirror")), tab.bounding_box(css(".mirror canvas")))
+  Vector { x: swayed.x - still.x, y: swayed.y - still.y } * (5.8 / still.width)
+}
+
+// Watches each frame of the next half second, which is longer than a sway to each side.
+pub fn expect_no_sway(tab: BrowserTab) {
+  for _ in 0..5 {
+    wait(100ms)
+    expect sway(tab) == Vector {}
+  }
+}
+
 pub fn use_tool(tab: BrowserTab, tool: Str, labels: [Str]) {
   tab.click(tool)
   for label in labels { tab.click(segment(label)) }
@@ -98,4 +123,23 @@ pub fn expect_dipper_intact(tab: BrowserTab) {
   for (label, x, y) in dipper_spots {
     expect marker_at(tab, label) == (x, y) and has_spot_at(tab, x, y)
   }
+}
+
+pub fn switch_motors_off(tab: BrowserTab) {
+  tab.click("Motor")
+  tab.click("All off")
+}
+
+// This waits for the gauges to catch up.
+pub fn nudge(tab: BrowserTab, way: Str, times: Int = 1) {
+  for _ in 0..times { tab.click(way) }
+  wait(200ms)
+}
+
+pub fn chosen(tab: BrowserTab) -> Text { tab.texts(css(".readings strong")).join("") }
+pub fn tilt(tab: BrowserTab) -> List<Text> { tab.texts(css(".tilt p")) }
+
+// Each neighbor's name, and the chosen segment's height above it.
+pub fn edges(tab: BrowserTab) -> List<Text> {
+  tab.texts(css(".edges dt, .edges dd")).chunks(2).map(pair => pair.join(" "))
 }

@@ -61,6 +61,13 @@ pub fn Neighbor.center(self) -> Vector {
   }
 }
 
+pub fn Neighbor.label(self) -> Str {
+  match self {
+    :hub => "Hub"
+    :segment(place) => place.label
+  }
+}
+
 const neighbors_by_place = Place.all.map(place => find_neighbors(place))
 
 // Whatever shares an edge with this segment.

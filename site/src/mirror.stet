@@ -34,7 +34,9 @@ pub spec fn is_nudged(before: Mirror, after: Mirror, place: Place, step: Pose) -
   identical(now.seat, was.seat + step)
     and identical(now.pose, (was.pose + step).limited_to(travel))
     and identical(now.speed, was.speed)
-    and every other: Place { other == place or identical(after.at(other), before.at(other)) }
+    and every other: Place {
+      other == place or identical(after.at(other), before.at(other))
+    }
 }
 
 pub fn Mirror.new() -> Mirror {
@@ -52,6 +54,14 @@ pub fn Mirror.poses(self) -> List<Pose> {
   claim every place: Place { identical(result[Int(place)], @at(place).pose) }
 
   @segments.map(segment => segment.pose)
+}
+
+// The poses that the segments would come to rest in.
+pub fn Mirror.seats(self) -> List<Pose> {
+  claim result.size == segment_count
+  claim every place: Place { identical(result[Int(place)], @at(place).seat) }
+
+  @segments.map(segment => segment.seat)
 }
 
 pub fn Mirror.readings(self, place: Place) -> List<Reading> {

@@ -7,6 +7,7 @@ import ./frame { Frame }
 import ./knocks
 import ./layout { Place }
 import ./mirror { Mirror, is_unmoved }
+import ./pose { Pose }
 import ./settings
 import ./ticks { Tick }
 import ./touch
@@ -77,6 +78,12 @@ pub fn flick(place: Place, offset: Vector) {
   }
 
   knocks.flick(edit @mirror, place, direction, edit @rng)
+}
+
+pub fn nudge(place: Place, step: Pose) {
+  claim identical(@covered, old @covered)
+
+  _ = @mirror.nudge(place, step)
 }
 
 pub fn toggle_cover(place: Place) {

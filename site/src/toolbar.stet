@@ -12,6 +12,7 @@ pub view Toolbar() {
             :flick => <Icon name={icons.pointer}/>
             :cover => <Icon name={icons.eye_off}/>
             :motor => <Icon name={icons.settings}/>
+            :tune => <Icon name={icons.crosshair}/>
           }
           {tool.label}
         </button>
@@ -28,7 +29,7 @@ pub view AllAtOnce() {
   claim never uses telescope.shake
 
   match touch.tool {
-    :flick => {}
+    :flick | :tune => {}
     :cover => {
       <button class="link" on.click={telescope.cover_all()}>"Cover all"</button>
       <button class="link" on.click={telescope.uncover_all()}>"Uncover all"</button>

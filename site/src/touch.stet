@@ -7,12 +7,14 @@ import ./mirror { Mirror, is_unmoved }
 import ./outline
 import ./segment { travel }
 import ./telescope
+import ./tuner
 import ./vector { Vector }
 
 pub table Tool | label: Str | hint: Str {
   flick        | "Flick"    | "Tap a hexagon to flick it, or drag it and let go."
   cover        | "Cover"    | "Tap a hexagon to cover or uncover it."
   motor        | "Motor"    | "Tap a hexagon to switch its motor."
+  tune         | "Tune"     | "Tap a hexagon to choose it, and then nudge it."
 }
 
 // A press that strays no farther than this is still a tap.
@@ -78,7 +80,7 @@ pub fn choose(choice: Tool) {
   claim @hands.tool == choice
   claim identical((telescope.mirror, telescope.frame), (old telescope.mirror, old telescope.frame))
 
-  // Cover and Motor let go of the frame, and of nothing else.
+  // The other tools let go of the frame, and of nothing else.
   claim every pointer: Int {
     before = (old @hands.grips).get(pointer)
     if choice != :flick and is_on_frame(before) {
@@ -95,6 +97,10 @@ pub fn choose(choice: Tool) {
 // `offset` is where the tap landed, from the segment's center.
 pub fn tap(place: Place, offset: Vector) {
   claim if old @hands.tool == :cover { identical(telescope.mirror, old telescope.mirror) }
+  claim if old @hands.tool == :tune {
+    identical(telescope.mirror, old telescope.mirror) and tuner.chosen == place
+  }
+
   claim if old @hands.tool == :motor { is_unmoved(old telescope.mirror, telescope.mirror) }
   claim if old @hands.tool != :cover { telescope.toggle_cover never called }
   claim if old @hands.tool != :motor { telescope.toggle_motor never called }
@@ -120,6 +126,7 @@ pub fn tap(place: Place, offset: Vector) {
     }
     :cover => telescope.toggle_cover(place)
     :motor => telescope.toggle_motor(place)
+    :tune => tuner.choose(place)
   }
 }
 
@@ -143,6 +150,7 @@ pub fn steer(place: Place, direction: Vector) {
   claim is_unmoved(old telescope.mirror, telescope.mirror)
 
   if is_taken(place, keyboard) { return }
+  if telescope.mirror.at(place).hand is none { begin_drag(place) }
   from = telescope.mirror.at(place).hand else telescope.mirror.at(place).pose.tilt
   cancel(keyboard)
   @hands.grips[keyboard] = Grip {
@@ -169,7 +177,10 @@ pub fn move(pointer: Int, point: Vector) {
   if not grip.is_drag {
     if (point - grip.start).length() <= tap_slack { return }
     grip.is_drag = true
-    if grip.place is some(place) { grip.first_tilt = telescope.mirror.at(place).pose.tilt }
+    if grip.place is some(place) {
+      grip.first_tilt = telescope.mirror.at(place).pose.tilt
+      begin_drag(place)
+    }
   }
 
   if grip.place is some(place) {
@@ -183,9 +194,13 @@ pub fn move(pointer: Int, point: Vector) {
   @hands.grips[pointer] = grip
 }
 
+fn begin_drag(place: Place) {
+  if @hands.tool == :tune { tuner.choose(place) }
+}
+
 pub fn lift(pointer: Int) {
-  // With Cover or Motor, nothing is knocked, swayed or jangled, wherever the press was. Nor is it
-  // with any tool, if the pointer holds nothing.
+  // With any tool but Flick, nothing is knocked, swayed or jangled, wherever the press was. Nor is
+  // it with Flick, if the pointer holds nothing.
   claim if old @hands.tool != :flick or not (old @hands.grips).has(pointer) {
     Mirror.knock never called and Frame.shove never called and chimes.jangle never called
   }

@@ -1,22 +1,12 @@
 import test_tabs { BrowserTab, TestColor, css, wait }
 import ./helpers {
   dipper_spots, expect_dipper_intact, gauges, has_spot_at, is_middle_white, marker_at, mirror_at,
-  on_mirror, open_dipper, open_page, point_at_mirror, segment, status, tap_mirror, try_experiment,
-  use_tool,
+  expect_no_sway, put_finger, slide_finger, sway, open_dipper, open_page, point_at_mirror, segment,
+  status, tap_mirror, try_experiment, use_tool,
 }
 import ./layout { corners }
 
 with test_tabs
-
-fn put_finger(tab: BrowserTab, finger: Int, x: F64, y: F64) {
-  (left, top) = on_mirror(tab, x, y)
-  tab.finger_down(css(".mirror"), left, top, finger: finger)
-}
-
-fn slide_finger(tab: BrowserTab, finger: Int, x: F64, y: F64) {
-  (left, top) = on_mirror(tab, x, y)
-  tab.finger_move(css(".mirror"), left, top, finger: finger)
-}
 
 test "a dragged segment's spot follows the hand, and goes home when it's let go" {
   set_time_limit(120s)
@@ -171,12 +161,6 @@ fn points_on_cover(tab: BrowserTab, place: Place) -> List<Vector> {
   on_cover.map(way => place.center() + way)
 }
 
-// How far the picture has swayed with the frame.
-fn sway(tab: BrowserTab) -> Vector {
-  (still, swayed) = (tab.bounding_box(css(".mirror")), tab.bounding_box(css(".mirror canvas")))
-  Vector { x: swayed.x - still.x, y: swayed.y - still.y } * (5.8 / still.width)
-}
-
 // Only one segment is covered at a time, so the picture itself says which points are on it.
 test "a tap works the hexagon that's drawn under it, however that leans or the frame sways" {
   set_time_limit(240s)
@@ -292,14 +276,6 @@ test "the keyboard needs Shift, lets go when the focus leaves, and shares the mi
   expect status(tab) == "Each swinging segment throws its own copy of the star."
 }
 
-// Watches each frame of the next half second, which is longer than a sway to each side.
-fn expect_no_sway(tab: BrowserTab) {
-  for _ in 0..5 {
-    wait(100ms)
-    expect sway(tab) == Vector {}
-  }
-}
-
 test "with Cover or Motor, a tap that misses the hexagons leaves the Big Dipper alone" {
   set_time_limit(120s)
   tab = open_dipper()
@@ -387,6 +363,7 @@ table key_for(tool: Tool) -> Str {
   :flick => "f"
   :cover => "c"
   :motor => "m"
+  :tune  => "t"
 }
 
 test "the frame answers a press only if the tool is Flick from its start to its end" {
