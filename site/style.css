@@ -131,6 +131,21 @@ main {
   &.in-hand { outline: 1px solid rgb(255 255 255 / 0.7) }
 }
 
+.spot-ring, .spot-arrow {
+  position: absolute;
+  aspect-ratio: 1;
+  translate: -50% -50%;
+  pointer-events: none;
+}
+
+.spot-ring { border-radius: 50%; outline: 2px dashed white }
+
+.spot-arrow {
+  width: 9%;
+  background: white;
+  clip-path: polygon(0 38%, 45% 38%, 45% 10%, 100% 50%, 45% 90%, 45% 62%, 0 62%);
+}
+
 /* A spot can be parked anywhere in the picture, so these stay outside it. */
 .sky-options {
   grid-area: sky-options;

@@ -27,10 +27,14 @@ pub fn has_spot_at(tab: BrowserTab, x: F64, y: F64) -> Bool { sky_at(tab, x, y).
 // Only the light of most of the segments, arriving in step, is bright enough to look white.
 pub fn is_middle_white(tab: BrowserTab) -> Bool { sky_at(tab, 0.0, 0.0).b > 250 }
 
-// Where a marker's middle is, as a tilt in the wide view.
 pub fn marker_at(tab: BrowserTab, label: Str) -> (F64, F64) {
+  middle_in_sky(tab, css(".marker", text: label))
+}
+
+// Where an element's middle is, as a tilt in the wide view.
+pub fn middle_in_sky(tab: BrowserTab, target: Str) -> (F64, F64) {
   sky = tab.bounding_box(css(".sky"))
-  box = tab.bounding_box(css(".marker", text: label))
+  box = tab.bounding_box(target)
   x = (box.x + box.width / 2.0 - sky.x) / sky.width
   y = (box.y + box.height / 2.0 - sky.y) / sky.height
   ((18.0 * x - 9.0).round_to(1), (18.0 * y - 9.0).round_to(1))

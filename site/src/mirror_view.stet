@@ -40,11 +40,12 @@ pub view MirrorView() {
 pub view SegmentButton(place: Place) {
   live cover = if telescope.covered.has(place) { ", covered" } else { "" }
   live motor = if telescope.mirror.at(place).is_motor_on { "" } else { ", motor off" }
+  live choice = if touch.being_tuned == place { ", chosen" } else { "" }
 
   <button
     class="plain segment"
     data-place={place.label}
-    aria-label="Segment {place.label}{@cover}{@motor}"
+    aria-label="Segment {place.label}{@cover}{@motor}{@choice}"
     style.left="{50.0 + 100.0 * place.center().x / span}%"
     style.top="{50.0 + 100.0 * place.center().y / span}%"
     style.width="{200.0 * corner_radius / span}%"
@@ -81,7 +82,7 @@ fn paint(canvas: HTMLCanvasElement) {
 
   pen = canvas.get_context("2d") else return
   loop {
-    mirror_picture.draw(pen, telescope.mirror, telescope.covered)
+    mirror_picture.draw(pen, telescope.mirror, telescope.covered, touch.being_tuned)
     _ = await Window.next_frame()
   }
 }

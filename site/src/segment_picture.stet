@@ -56,6 +56,13 @@ pub fn draw(
   }
 }
 
+pub fn mark_chosen(pen: CanvasRenderingContext2D, segment: Segment) {
+  Outline { center, scale } = Outline.of(segment)
+  trace_hexagon(pen, center, scale - 0.06)
+  stroke(pen, "#0b0f1c", 0.13)
+  stroke(pen, "#ffffff", 0.07)
+}
+
 fn draw_glass(
   pen: CanvasRenderingContext2D,
   center: Vector,

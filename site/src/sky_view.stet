@@ -7,10 +7,18 @@ import ./settings
 import ./telescope
 import ./touch
 
+// The arrow stands this far from the middle, in percent of the picture's width.
+const arrow_reach = 44.0
+
+live percent_per_tilt = 100.0 * settings.lens.pixels_per_tilt / F64(camera.size)
+
 pub view SkyView() {
   <div id="sky" class="sky">
     <Film key={settings.lens} lens={settings.lens}/>
-    for beam in telescope.beams key beam.place { <Marker beam={beam}/> }
+    for beam in telescope.beams key beam.place {
+      <Marker beam={beam}/>
+      if touch.being_tuned == beam.place { <ChosenSpot beam={beam}/> }
+    }
   </div>
   <div class="sky-options">
     <Toggle is_on={settings.shows_names} on.click={settings.toggle_names()}>
@@ -55,7 +63,6 @@ fn film(canvas: HTMLCanvasElement, lens: Lens) {
 
 // Shows whose spot this is. The crowd in the middle isn't marked, since that would hide the star.
 view Marker(beam: Beam) {
-  live percent_per_tilt = 100.0 * settings.lens.pixels_per_tilt / F64(camera.size)
   live is_in_hand = touch.in_hand.has(beam.place)
   live is_apart = beam.pose.tilt.length() > 1.0
 
@@ -69,5 +76,31 @@ view Marker(beam: Beam) {
     >
       {beam.place.label}
     </span>
+  }
+}
+
+// The ring is hollow, and lies in the dark gap round a spot, so the star shows through it.
+view ChosenSpot(beam: Beam) {
+  live spot = beam.pose.tilt * @percent_per_tilt
+  live reach = max(@spot.x.abs(), @spot.y.abs())
+
+  if @reach <= 50.0 {
+    <span
+      class="spot-ring"
+      role="img"
+      aria-label="{beam.place.label}’s spot"
+      style.left="{50.0 + @spot.x}%"
+      style.top="{50.0 + @spot.y}%"
+      style.width="{2.3 * @percent_per_tilt}%"
+    ></span>
+  } else {
+    <span
+      class="spot-arrow"
+      role="img"
+      aria-label="An arrow to {beam.place.label}’s spot, which is outside the picture"
+      style.left="{50.0 + @spot.x * arrow_reach / @reach}%"
+      style.top="{50.0 + @spot.y * arrow_reach / @reach}%"
+      style.rotate="{@spot.y.atan2(@spot.x)}rad"
+    ></span>
   }
 }

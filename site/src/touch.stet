@@ -51,6 +51,9 @@ var hands = Hands {}
 
 pub live tool = @hands.tool
 
+// The chosen segment is only marked while Tune is in use.
+pub live being_tuned: Place? = if @tool == :tune { tuner.chosen } else { none }
+
 // A segment is held exactly while it's being dragged.
 tested claim Place.all.all(place => {
   (telescope.mirror.at(place).hand is not none)

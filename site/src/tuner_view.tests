@@ -1,9 +1,11 @@
-import test_tabs { css, wait }
+import test_tabs { BrowserTab, TestColor, css, wait }
 import ./helpers {
   chosen, dipper_spots, edges, expect_dipper_intact, expect_no_sway, gauges, has_spot_at, marker_at,
-  nudge, open_dipper, open_page, point_at_mirror, put_finger, segment, sky_at, slide_finger, status,
-  switch_motors_off, tap_mirror, tilt, try_experiment, use_tool,
+  is_middle_white, middle_in_sky, mirror_at, nudge, open_dipper, open_page, point_at_mirror,
+  put_finger, segment, sky_at, slide_finger, status, switch_motors_off, tap_mirror, tilt,
+  try_experiment, use_tool,
 }
+import ./layout { Place }
 
 with test_tabs
 
@@ -43,6 +45,8 @@ test "Down tilts a segment as far as its stop, and Up brings it back" {
   expect edges(tab) == ["Hub +250", "A2 +125", "A6 +125", "B1 −250", "C1 −125", "C6 −125"]
   nudge(tab, "Down", times: 14)
   expect gauges(tab)[..2] == ["89%", "3,750 nm"] and has_spot_at(tab, 0.0, 7.5)
+  tab.click("Close-up")
+  expect middle_in_sky(tab, css(".spot-arrow")) == (0.0, 7.9)
   for way in ["Down", "Left"] {
     nudge(tab, way)
     expect tilt(tab) == ["0 sideways", "7,500 down"]
@@ -69,13 +73,14 @@ test "a motor undoes a nudge, and without one a nudge moves the stripes, unless 
   nudge(tab, "Raise")
   expect gauges(tab)[0] == "2%" and sky_at(tab, 0.0, 0.0).r < 100
   nudge(tab, "Raise")
-  expect gauges(tab)[0] == "92%"
+  expect gauges(tab)[0] == "92%" and tab.count(css(".spot-ring")) == 1
 
   use_tool(tab, "Tune", ["A1"])
   across = List.filled_by(21, i => F64(i - 10) * 0.3)
   picture = across.map(x => sky_at(tab, x, 0.0))
   nudge(tab, "Raise")
   expect edges(tab)[0] == "Hub +500" and across.map(x => sky_at(tab, x, 0.0)) == picture
+  expect tab.count(css(".spot-ring, .spot-arrow")) == 0
 }
 
 test "Tune leaves the Big Dipper alone, but for the spot that's nudged" {
@@ -143,4 +148,53 @@ test "the readings hold still while a gale swings the hexagon" {
   expect status(tab) == "Each swinging segment throws its own copy of the star."
   expect tilt(tab) == ["500 right", "0 up or down"]
   expect edges(tab) == ["Hub 0", "A2 +217", "A6 −217", "B1 0", "C1 +217", "C6 −217"]
+}
+
+fn outlined(tab: BrowserTab) -> List<Place> {
+  wait(200ms)
+  Place.all.filter(place => {
+    mirror_at(tab, place.center().x + 0.5, place.center().y)
+      == TestColor { r: 255, g: 255, b: 255, a: 255 }
+  })
+}
+
+test "the chosen hexagon and its spot are marked, only with Tune, and the star still shows" {
+  set_time_limit(120s)
+  tab = open_page()
+  switch_motors_off(tab)
+  expect outlined(tab) == [] and tab.count(css(".spot-ring")) == 0
+  tab.click("Tune")
+  expect outlined(tab) == [:a1] and tab.name_of(segment("A1")) == "Segment A1, motor off, chosen"
+  expect middle_in_sky(tab, css(".spot-ring")) == (0.0, 0.0) and is_middle_white(tab)
+
+  tab.click(segment("C4"))
+  expect outlined(tab) == [:c4] and tab.name_of(segment("A1")) == "Segment A1, motor off"
+  nudge(tab, "Left", times: 4)
+  nudge(tab, "Up", times: 2)
+  expect middle_in_sky(tab, css(".spot-ring")) == (-2.0, -1.0)
+  tab.click("Flick")
+  expect outlined(tab) == [] and tab.count(css(".spot-ring")) == 0
+}
+
+// The close-up reaches to a tilt of 3.375.
+test "an arrow takes the ring's place just when the spot leaves the close-up, and points at it" {
+  (way, x, y, turn) = each(
+    ("Right", 1.0, 0.0, "0"),
+    ("Down", 0.0, 1.0, "1.57"),
+    ("Left", -1.0, 0.0, "3.14"),
+    ("Up", 0.0, -1.0, "-1.57"),
+  )
+
+  tab = open_page()
+  switch_motors_off(tab)
+  tab.click("Tune")
+  tab.click("Close-up")
+  nudge(tab, way, times: 6)
+  expect middle_in_sky(tab, css(".spot-ring, .spot-arrow")) == (8.0 * x, 8.0 * y)
+  nudge(tab, way)
+  expect tab.count(css(".spot-ring")) == 0
+  expect middle_in_sky(tab, css(".spot-arrow")) == (7.9 * x, 7.9 * y)
+  expect (tab.attribute(css(".spot-arrow"), "style") else "").contains("rotate: {turn}")
+  tab.click("Close-up")
+  expect middle_in_sky(tab, css(".spot-ring, .spot-arrow")) == (3.5 * x, 3.5 * y)
 }
