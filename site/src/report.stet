@@ -34,13 +34,13 @@ pub fn Report.of(mirror: Mirror, beams: [Beam]) -> Report {
   Report { sharpness, largest_step: largest_step(mirror.poses()), condition }
 }
 
-fn sharpness_of(beams: [Beam]) -> F64? {
+pub fn sharpness_of(beams: [Beam]) -> F64? {
   if beams.is_empty() { return none }
   total = math.sum_of(Color.all, color => brightness_in_middle(beams, color.frequency))
   total / F64(Color.all.size * beams.size * beams.size)
 }
 
-fn largest_step(poses: [Pose]) -> F64 {
+pub fn largest_step(poses: [Pose]) -> F64 {
   var largest = 0.0
   for (place, neighbor) in layout.edges {
     largest = max(largest, step_at_worse_end(poses, place, neighbor))

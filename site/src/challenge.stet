@@ -1,0 +1,116 @@
+// The rules of First light, in which the player lines up a scrambled mirror by hand. They go by the
+// seats and not the poses, so neither the wind nor a swing makes any difference.
+import random { Rng }
+import ./beams { reflect }
+import ./knocks { random_direction }
+import ./layout { Place, segment_count }
+import ./mirror { Mirror }
+import ./pose { Pose, nanometers_per_wave }
+import ./report { largest_step, sharpness_of }
+import ./segment { Knock }
+
+// How many mounts a challenge may scramble.
+pub const sizes = [3, 6, 18]
+
+pub const sharpness_goal = 0.9
+
+// These are in nanometers. Fine nudges don't add up exactly, so a step may be over by `rounding`.
+pub const step_goal = 200.0
+const rounding = 1e-6
+const stacked_tilt = 80.0
+
+pub type Outcome = playing | won | taken_over
+
+pub type Challenge {
+  // Where each seat starts, in the order of `Place.all`.
+  pub readonly scramble: List<Pose>,
+  pub readonly moves: Int = 0,
+  pub readonly outcome: Outcome = :playing,
+}
+  // These hold for a method that's added later too.
+  claim every method except [judge] { @outcome == old @outcome }
+  claim every method { old @outcome == :playing or identical(self, old self) }
+  claim every method { identical(@scramble, old @scramble) }
+
+pub fn Challenge.new(scramble: [Pose]) -> Challenge {
+  claim result.outcome == :playing and result.moves == 0 and identical(result.scramble, scramble)
+
+  Challenge { scramble }
+}
+
+pub fn random_scramble(size: Int, edit rng: Rng) -> List<Pose> {
+  var scramble = List.filled(segment_count, Pose {})
+  for place in rng.sample(Place.all, size) {
+    tilt = random_direction(edit rng) * random_length(2000.0, 6000.0, edit rng)
+    side = if rng.chance(0.5) { 1.0 } else { -1.0 }
+    scramble[Int(place)] = Pose { piston: side * random_length(300.0, 1500.0, edit rng), tilt }
+  }
+
+  scramble
+}
+
+// The bounds are in nanometers, and the result is in waves.
+fn random_length(least: F64, most: F64, edit rng: Rng) -> F64 {
+  (least + (most - least) * rng.float()) / nanometers_per_wave
+}
+
+// The mirror to start from. Only its seats are scrambled, so the spots swing out from the middle.
+pub fn Challenge.first_mirror(self) -> Mirror {
+  var mirror = Mirror()
+  for place in Place.all {
+    mirror.switch_motor(place, false)
+    mirror.knock(place, Knock { kick: Pose {}, slip: @scramble[Int(place)] })
+  }
+
+  mirror
+}
+
+pub fn Challenge.count_move(edit self) {
+  claim if old @outcome == :playing { @moves == old @moves + 1 }
+
+  if @outcome == :playing { @moves += 1 }
+}
+
+pub fn Challenge.judge(edit self, mirror: Mirror, covered: Set<Place>) {
+  claim @moves == old @moves
+  claim if old @outcome == :playing {
+    (@outcome == :won) == is_first_light(mirror, covered)
+      and (@outcome == :taken_over) == any place: Place { mirror.at(place).is_motor_on }
+  }
+
+  if @outcome != :playing { return }
+  if Place.all.any(place => mirror.at(place).is_motor_on) {
+    @outcome = :taken_over
+  } else if is_clear(mirror, covered) and meets_goal(mirror.seats()) {
+    @outcome = :won
+  }
+}
+
+// The figures are spelled out, so that a slip in a constant can't change this too.
+pub spec fn is_first_light(mirror: Mirror, covered: Set<Place>) -> Bool {
+  is_unaided = every place: Place {
+    not mirror.at(place).is_motor_on and mirror.at(place).hand is none and not covered.has(place)
+  }
+
+  is_unaided
+    and largest_step(mirror.seats()) <= 200.0 + 1e-6
+    and sharpness_of(reflect(mirror.seats(), Set())) is some(share)
+    and share >= 0.9
+}
+
+fn is_clear(mirror: Mirror, covered: Set<Place>) -> Bool {
+  Place.all.all(place => not covered.has(place) and mirror.at(place).hand is none)
+}
+
+fn meets_goal(seats: [Pose]) -> Bool {
+  largest_step(seats) <= step_goal + rounding
+    and sharpness_of(reflect(seats, Set())) is some(share)
+    and share >= sharpness_goal
+}
+
+// The stage is Stack while there are any of these, and Phase once there are none.
+pub fn unstacked(mirror: Mirror) -> List<Place> {
+  Place.all.filter(
+    place => mirror.at(place).seat.tilt.length() * nanometers_per_wave > stacked_tilt
+  )
+}
