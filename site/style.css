@@ -62,8 +62,8 @@ main {
   grid-template: "mirror sky" "toolbar sky-options" "toolbar gauges" 1fr / minmax(0, 1fr) minmax(0, 1fr);
   gap: 0.4rem var(--gutter);
 
-  &:has(.nudges) {
-    grid-template-areas: "mirror sky" "toolbar sky-options" "toolbar gauges" "nudges gauges" "readings .";
+  &:has(.nudges, .progress) {
+    grid-template-areas: "mirror sky" "toolbar sky-options" "toolbar gauges" "nudges gauges" "readings progress";
     grid-template-rows: none;
   }
 }
@@ -205,6 +205,39 @@ main {
   dl { display: grid; grid-template-columns: repeat(auto-fill, minmax(3.3rem, 1fr)); gap: 0 0.25rem }
 }
 
+.progress {
+  grid-area: progress;
+  align-self: start;
+  display: grid;
+  grid-template-columns: minmax(0, 1fr) auto auto;
+  align-items: baseline;
+  padding: 0.3rem 0.6rem 0.4rem;
+  border: 1px solid var(--line);
+  border-radius: 0.7rem;
+  background: rgb(24 31 56 / 0.55);
+  font-size: 0.9rem;
+  line-height: 1.25;
+
+  [role="status"] { display: contents }
+  h2 { margin: 0; font: 500 1.15rem var(--font-heading); color: var(--cream) }
+  p { grid-area: 2 / 1 / 3 / -1; margin: 0 }
+  .moves { margin-inline-end: 0.7rem; color: var(--muted-foreground) }
+  .link { grid-column: 3 }
+
+  &.won { border-color: var(--primary); background: rgb(240 189 85 / 0.16) }
+  &.won h2 { font-size: 1.6rem; color: var(--primary); text-shadow: 0 0 1rem var(--primary) }
+}
+
+.stage:has(.won) .sky { box-shadow: 0 0 0 1px var(--primary), 0 0 1.2rem rgb(240 189 85 / 0.45) }
+
+@media (prefers-reduced-motion: no-preference) {
+  .stage:has(.won) :is(.sky, .won) { animation: flare 1.1s ease-in-out 3 }
+}
+
+@keyframes flare {
+  50% { box-shadow: 0 0 0 2px var(--cream), 0 0 2.5rem 0.3rem var(--primary) }
+}
+
 .gauges {
   grid-area: gauges;
   display: grid;
@@ -230,7 +263,7 @@ main {
   gap: 0.75rem;
   margin-top: 1rem;
 
-  button {
+  > * {
     display: grid;
     align-content: start;
     gap: 0.1rem;
@@ -241,12 +274,20 @@ main {
     text-align: start;
     white-space: normal;
     transition: border-color 150ms;
-
-    &:hover { border-color: var(--primary) }
   }
+
+  > button:hover { border-color: var(--primary) }
 
   strong { font: 500 1.05rem var(--font-heading); color: var(--cream) }
   small { line-height: 1.3; color: var(--muted-foreground) }
+}
+
+.offer div {
+  display: flex;
+  gap: 0.3rem;
+  margin-top: 0.2rem;
+
+  button { flex: 1; border-color: var(--primary); color: var(--primary); background: none }
 }
 
 .about {

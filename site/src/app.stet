@@ -1,6 +1,8 @@
 import runs
 import site
 import widgets/shortcuts
+import ./challenge { Challenge }
+import ./challenge_view { Offer, Progress }
 import ./commands
 import ./experiment { Experiment }
 import ./experiments_view { ExperimentsView }
@@ -31,33 +33,53 @@ claim never uses Segment.correct except [Mirror.tick]
 claim never uses Segment.swing except [Mirror.tick]
 
 // Then come the functions that may call each of those.
-claim never uses Mirror.knock except [knocks.flick, knocks.shake, Experiment.arrange]
+claim never uses Mirror.knock except [
+  knocks.flick,
+  knocks.shake,
+  Experiment.arrange,
+  Challenge.first_mirror,
+]
+
 claim never uses Mirror.nudge except [telescope.nudge]
 claim never uses Mirror.hold except [touch.move, touch.steer, touch.cancel]
 claim never uses Mirror.tick except [telescope.tick]
 claim never uses telescope.tick except [timekeeper.keep_time]
-claim never uses Mirror.new except [telescope.first_mirror, telescope.start_over]
+claim never uses Mirror.new except [telescope.first_mirror, telescope.start_over, telescope.begin]
 
 claim never uses Mirror.switch_motor except [
   telescope.toggle_motor,
   telescope.switch_all_motors,
   telescope.set_up,
+  telescope.begin,
 ]
 
 // Then come the controls that may ask for a knock or a fresh mirror.
-claim never uses Mirror.knock except [telescope.flick, telescope.shove, telescope.set_up]
+claim never uses Mirror.knock except [
+  telescope.flick,
+  telescope.shove,
+  telescope.set_up,
+  telescope.begin,
+]
+
 claim never uses telescope.flick except [touch.tap]
 claim never uses telescope.shove except [touch.move, telescope.shake]
 claim never uses telescope.shake except [touch.lift, commands.press, Toolbar]
 claim never uses telescope.set_up except [ExperimentsView]
 claim never uses telescope.start_over except [commands.press, Masthead]
+claim never uses telescope.begin except [telescope.start_challenge, telescope.try_again]
+claim never uses telescope.start_challenge except [Offer]
+claim never uses telescope.try_again except [Progress]
+
+// A challenge is judged only on the page's own mirror, and only drags and nudges are moves.
+claim never uses Challenge.judge except [telescope.judge]
+claim never uses Challenge.count_move except [touch.begin_drag, telescope.nudge]
 
 // Only the player switches a motor or changes a cover.
 claim never uses telescope.toggle_motor except [touch.tap]
 claim never uses telescope.switch_all_motors except [AllAtOnce, SwitchOn]
 claim never uses telescope.toggle_cover except [touch.tap]
 claim never uses telescope.cover_all except [AllAtOnce]
-claim never uses telescope.uncover_all except [AllAtOnce, telescope.start_over]
+claim never uses telescope.uncover_all except [AllAtOnce, telescope.start_over, telescope.begin]
 
 // Nothing else may act as the player's hand.
 claim never uses touch.tap except [touch.lift, SegmentButton]
@@ -79,6 +101,7 @@ claim never uses Window except [
   mirror_view.paint,
   sky_view.film,
   touch.let_go_on_blur,
+  Window.focus,
   Window.matches_media,
   Window.scroll_into_view,
   shortcuts.Sheet,
@@ -95,6 +118,7 @@ view Page() {
         <Nudges/>
         <Readings/>
       }
+      if telescope.first_light is some(attempt) { <Progress attempt={attempt}/> }
       <Gauges/>
     </div>
     <ExperimentsView/>

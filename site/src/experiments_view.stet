@@ -1,9 +1,11 @@
 // The row of things to try.
+import ./challenge_view { Offer }
 import ./experiment { Experiment }
 import ./telescope
 
 pub view ExperimentsView() {
   <section class="experiments" aria-label="Things to try">
+    <Offer/>
     for experiment in Experiment.all {
       <button class="plain" on.click={set_up(experiment)}>
         <strong>{experiment.title}</strong>

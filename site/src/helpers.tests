@@ -102,6 +102,8 @@ pub fn try_experiment(tab: BrowserTab, title: Str) {
   wait(200ms)
 }
 
+pub fn start_challenge(tab: BrowserTab, size: Int) { tab.click("First light with {size} segments") }
+
 pub fn leave_close_up(tab: BrowserTab) {
   expect tab.attribute("Close-up", "aria-pressed") == "true"
   tab.click("Close-up")

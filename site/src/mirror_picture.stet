@@ -14,7 +14,13 @@ pub const size = 1100
 // It's also this many widths of a segment across.
 pub const span = 5.8
 
-pub fn draw(pen: CanvasRenderingContext2D, mirror: Mirror, covered: Set<Place>, chosen: Place?) {
+pub fn draw(
+  pen: CanvasRenderingContext2D,
+  mirror: Mirror,
+  covered: Set<Place>,
+  to_stack: [Place],
+  chosen: Place?,
+) {
   pen.reset()
   pen.translate(size / 2, size / 2)
   pen.scale(F64(size) / span, F64(size) / span)
@@ -28,6 +34,7 @@ pub fn draw(pen: CanvasRenderingContext2D, mirror: Mirror, covered: Set<Place>, 
     segment_picture.draw(pen, mirror.at(place), covered.has(place), gold)
   }
 
+  for place in to_stack { segment_picture.mark_to_stack(pen, mirror.at(place)) }
   if chosen is some(place) { segment_picture.mark_chosen(pen, mirror.at(place)) }
   draw_sensors(pen, mirror)
 }

@@ -40,12 +40,14 @@ pub view MirrorView() {
 pub view SegmentButton(place: Place) {
   live cover = if telescope.covered.has(place) { ", covered" } else { "" }
   live motor = if telescope.mirror.at(place).is_motor_on { "" } else { ", motor off" }
+  live stack = if telescope.to_stack.has(place) { ", to stack" } else { "" }
   live choice = if touch.being_tuned == place { ", chosen" } else { "" }
 
   <button
+    id="segment-{place.label}"
     class="plain segment"
     data-place={place.label}
-    aria-label="Segment {place.label}{@cover}{@motor}{@choice}"
+    aria-label="Segment {place.label}{@cover}{@motor}{@stack}{@choice}"
     style.left="{50.0 + 100.0 * place.center().x / span}%"
     style.top="{50.0 + 100.0 * place.center().y / span}%"
     style.width="{200.0 * corner_radius / span}%"
@@ -82,7 +84,9 @@ fn paint(canvas: HTMLCanvasElement) {
 
   pen = canvas.get_context("2d") else return
   loop {
-    mirror_picture.draw(pen, telescope.mirror, telescope.covered, touch.being_tuned)
+    mirror_picture.draw(
+      pen, telescope.mirror, telescope.covered, telescope.to_stack, touch.being_tuned,
+    )
     _ = await Window.next_frame()
   }
 }

@@ -63,6 +63,13 @@ pub fn mark_chosen(pen: CanvasRenderingContext2D, segment: Segment) {
   stroke(pen, "#ffffff", 0.07)
 }
 
+// The ring goes round the motor's sign, and stops short of the label.
+pub fn mark_to_stack(pen: CanvasRenderingContext2D, segment: Segment) {
+  trace_circle(pen, Outline.of(segment).center, 0.175)
+  stroke(pen, "#0b0f1c", 0.09)
+  stroke(pen, "#38a8ff", 0.065)
+}
+
 fn draw_glass(
   pen: CanvasRenderingContext2D,
   center: Vector,

@@ -1,6 +1,7 @@
 // The page's telescope, and all that a player can do to it.
 import random
 import ./beams { reflect }
+import ./challenge { Challenge, is_first_light, random_scramble, unstacked }
 import ./chimes
 import ./experiment { Experiment, best_lens }
 import ./frame { Frame }
@@ -18,9 +19,16 @@ pub var mirror = first_mirror()
 pub var covered = Set<Place>()
 pub var frame = Frame()
 
+// This stays, with its result, after it has ended.
+pub var first_light: Challenge? = none
+
 var rng = random.new(Random.below(1_000_000_000))
 
 pub live beams = reflect(@mirror.poses(), @covered)
+
+pub live to_stack: List<Place> = if is_playing(@first_light) { unstacked(@mirror) } else { [] }
+
+fn is_playing(attempt: Challenge?) -> Bool { attempt?.outcome == :playing }
 
 // This has a name so that app.stet can say who else may make a mirror.
 fn first_mirror() -> Mirror { Mirror() }
@@ -42,6 +50,23 @@ pub fn tick(time: F64, seconds: Tick) {
 
   @mirror.tick(settings.wind.forces(time), seconds)
   @frame.tick(seconds)
+  judge()
+}
+
+// Each tick calls this. So does a nudge or a motor's switch, since another could come before the
+// next tick.
+fn judge() {
+  claim if is_playing(old @first_light) {
+    (@first_light?.outcome == :won) == is_first_light(@mirror, @covered)
+  } else {
+    identical(@first_light, old @first_light)
+  }
+
+  if edit @first_light is some(attempt) { attempt.judge(@mirror, @covered) }
+}
+
+pub fn count_move() {
+  if edit @first_light is some(attempt) { attempt.count_move() }
 }
 
 pub fn shake() {
@@ -83,7 +108,8 @@ pub fn flick(place: Place, offset: Vector) {
 pub fn nudge(place: Place, step: Pose) {
   claim identical(@covered, old @covered)
 
-  _ = @mirror.nudge(place, step)
+  if @mirror.nudge(place, step) { count_move() }
+  judge()
 }
 
 pub fn toggle_cover(place: Place) {
@@ -109,7 +135,12 @@ pub fn toggle_motor(place: Place) {
     @mirror.at(other).is_motor_on == ((old @mirror).at(other).is_motor_on != (other == place))
   }
 
+  claim if is_playing(old @first_light) and @mirror.at(place).is_motor_on {
+    @first_light?.outcome == :taken_over
+  }
+
   @mirror.switch_motor(place, not @mirror.at(place).is_motor_on)
+  judge()
 }
 
 pub fn cover_all() {
@@ -129,20 +160,48 @@ pub fn uncover_all() {
 pub fn switch_all_motors(is_on: Bool) {
   claim is_unmoved(old @mirror, @mirror) and identical(@covered, old @covered)
   claim every place: Place { @mirror.at(place).is_motor_on == is_on }
+  claim if is_playing(old @first_light) and is_on { @first_light?.outcome == :taken_over }
 
   for place in Place.all { @mirror.switch_motor(place, is_on) }
+  judge()
 }
 
 pub fn set_up(experiment: Experiment) {
+  claim @first_light is none
+
   touch.cancel_all()
+  @first_light = none
   experiment.arrange(edit @mirror)
   @covered = experiment.covered()
   settings.set_lens(best_lens(experiment))
 }
 
 pub fn start_over() {
+  claim @first_light is none
+
   touch.cancel_all()
+  @first_light = none
   @mirror = Mirror()
   uncover_all()
+  settings.set_lens(:wide)
+}
+
+pub fn start_challenge(size: Int) { begin(Challenge(random_scramble(size, edit @rng))) }
+
+pub fn try_again() {
+  if @first_light is some(attempt) { begin(Challenge(attempt.scramble)) }
+}
+
+fn begin(attempt: Challenge) {
+  claim every place: Place {
+    not @mirror.at(place).is_motor_on and not @covered.has(place)
+  }
+
+  touch.cancel_all()
+  touch.choose(:tune)
+  @mirror = attempt.first_mirror()
+  @first_light = attempt
+  uncover_all()
+  settings.set_wind(:still)
   settings.set_lens(:wide)
 }

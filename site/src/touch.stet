@@ -198,6 +198,7 @@ pub fn move(pointer: Int, point: Vector) {
 }
 
 fn begin_drag(place: Place) {
+  telescope.count_move()
   if @hands.tool == :tune { tuner.choose(place) }
 }
 
