@@ -64,7 +64,9 @@ main {
 
   &:has(.nudges, .progress) {
     grid-template-areas: "mirror sky" "toolbar sky-options" "toolbar gauges" "nudges gauges" "readings progress";
-    grid-template-rows: none;
+    grid-template-rows: auto auto auto 1fr auto;
+
+    .sky { scroll-margin-top: 0.4rem }
   }
 }
 
@@ -164,7 +166,9 @@ main {
   flex-wrap: wrap;
   align-content: start;
   justify-content: center;
-  gap: 0.5rem 0.75rem;
+  gap: 0.5rem 0.4rem;
+
+  button:not(.link) { padding-inline: 0.45rem }
 }
 
 .hint {
@@ -180,12 +184,13 @@ main {
   grid-area: nudges;
   display: flex;
   flex-wrap: wrap;
-  justify-content: center;
+  place-content: start center;
   align-items: center;
   gap: 0.25rem;
 
   /* Quick taps on one button would otherwise zoom the page. */
   button { padding-inline: 0.5rem; touch-action: manipulation }
+  > button:not(:hover, :active) { background: #222b49 }
 }
 
 .readings {
@@ -218,11 +223,11 @@ main {
   font-size: 0.9rem;
   line-height: 1.25;
 
-  [role="status"] { display: contents }
+  [role="status"] { grid-area: 1 / 1 / 3 / -1; display: grid; grid-template: subgrid / subgrid; align-items: baseline }
   h2 { margin: 0; font: 500 1.15rem var(--font-heading); color: var(--cream) }
   p { grid-area: 2 / 1 / 3 / -1; margin: 0 }
-  .moves { margin-inline-end: 0.7rem; color: var(--muted-foreground) }
-  .link { grid-column: 3 }
+  .moves { grid-area: 1 / 2; margin-inline-end: 0.7rem; color: var(--muted-foreground) }
+  .link { grid-area: 1 / 3 }
 
   &.won { border-color: var(--primary); background: rgb(240 189 85 / 0.16) }
   &.won h2 { font-size: 1.6rem; color: var(--primary); text-shadow: 0 0 1rem var(--primary) }
@@ -258,12 +263,13 @@ main {
 }
 
 .experiments {
-  display: grid;
-  grid-template-columns: repeat(auto-fit, minmax(9.5rem, 1fr));
+  display: flex;
+  flex-wrap: wrap;
   gap: 0.75rem;
   margin-top: 1rem;
 
   > * {
+    flex: 1 1 9.5rem;
     display: grid;
     align-content: start;
     gap: 0.1rem;
@@ -287,7 +293,7 @@ main {
   gap: 0.3rem;
   margin-top: 0.2rem;
 
-  button { flex: 1; border-color: var(--primary); color: var(--primary); background: none }
+  button { flex: 1; border: 1px solid var(--primary); color: var(--primary); background: none }
 }
 
 .about {
@@ -300,6 +306,11 @@ main {
   p { color: var(--foreground) }
   dl { display: grid; grid-template-columns: repeat(auto-fit, minmax(14rem, 1fr)); column-gap: 2rem }
   strong { color: var(--cream) }
+}
+
+/* A touch screen's buttons are larger, and these keep them from taking another row. */
+@media (pointer: coarse) {
+  .if-room, main:has(.nudges, .progress) .masthead p { display: none }
 }
 
 /* In an upright window the star goes above the mirror, where a hand doesn't hide it. */
@@ -321,17 +332,48 @@ main {
   .mirror, .toolbar, .gauges, .experiments { order: 1 }
   .options { order: 2; margin-top: 0.75rem }
 
-  .toolbar { column-gap: 0.4rem }
-  .toolbar button:not(.link) { padding-inline: 0.55rem }
   .gauges { margin-top: 0.5rem }
 
   /* The sentence may take two lines, and shouldn't move the buttons below it when it does. */
   .gauges .hint { min-height: 2lh }
   .experiments { margin-top: 0 }
+
+  /* To tune, the views shrink, and have the readings and the nudges beside them. The stage comes
+     after those, so that its changing words never move a button from under a finger. */
+  main:has(.nudges, .progress) {
+    --side: clamp(7rem, 28vw, 9rem);
+    --view: min(100vw - 1.5rem - var(--side), 30rem, max(11rem, (100dvh - 17.5rem) / 2));
+    display: grid;
+    grid-template-columns: 1fr var(--view) auto 1fr;
+    grid-template-areas: "title title title title" ". sky readings ." ". sky-options readings ." ". mirror nudges .";
+    gap: 0.3rem 0;
+    padding-inline: 0.5rem;
+
+    hgroup { grid-area: title }
+    .progress, .toolbar, .gauges > *, .experiments, .options { grid-area: auto / 1 / auto / -1 }
+    .gauges { display: contents }
+    .gauges .hint { order: 1 }
+
+    .sky { scroll-margin-top: 3rem }
+    .sky-options { gap: 0; flex-wrap: nowrap }
+    .sky-options svg { display: none }
+    .nudges, .readings { align-self: center; width: var(--side); margin-inline-start: 0.5rem }
+
+    .nudges { display: grid; grid-template-columns: 1fr 1fr }
+    .nudges .segmented { grid-column: 1 / -1 }
+    .nudges button { flex: auto; min-width: 0; min-height: 2.4rem; padding-inline: 0 }
+
+    .readings, .readings dl { grid-template-columns: 1fr }
+    .readings dl div { display: flex; justify-content: space-between; max-width: 6rem }
+
+    /* This is room for six edges, so that the tilt stays put when a segment has fewer. */
+    .readings dl { height: 6lh; align-content: start }
+    .progress { font-size: clamp(0.78rem, 3.6vw, 0.9rem) }
+  }
 }
 
 @media (max-width: 30rem) {
-  .toolbar .segmented svg { display: none }
+  .toolbar .segmented svg, .if-room { display: none }
 }
 
 /* This makes room for Shake beside the tools. */
@@ -345,8 +387,6 @@ main {
 
   .masthead { display: contents }
   .masthead h1 { font-size: 1.2rem }
-  .masthead p, .toolbar .segmented svg { display: none }
+  .masthead p, .toolbar .segmented svg, .if-room { display: none }
   .options { order: 1; margin-top: 0.75rem }
-  .toolbar { column-gap: 0.4rem }
-  .toolbar button:not(.link) { padding-inline: 0.5rem }
 }

@@ -1,7 +1,7 @@
 import test_tabs { BrowserTab, css, wait }
 import ./helpers {
-  chosen, edges, gauges, marker_at, mirror_at, nudge, open_page, point_at_mirror, put_finger,
-  segment, slide_finger, start_challenge, tilt, try_experiment, use_tool,
+  chosen, edges, gauges, marker_at, mirror_at, nudge, open_on_device, open_page, point_at_mirror,
+  put_finger, segment, slide_finger, start_challenge, tilt, try_experiment, use_tool,
 }
 import ./layout { Place }
 
@@ -250,4 +250,70 @@ test "the hexagons that are still to stack have a blue ring, with any tool" {
 
   expect ringed.map(place => "{place.label}") == three[2..] and to_stack(tab) == three[2..]
   expect advice(tab).starts_with("1 spot to stack.")
+}
+
+const sizes_to_fit = [(320, 640), (390, 844), (1366, 800)]
+
+fn expect_all_in_view(tab: BrowserTab, width: Int, height: Int) {
+  parts = css(".sky canvas, .sky-options button, .mirror, .nudges button, .readings, .progress")
+  boxes = tab.bounding_boxes(parts)
+  expect boxes.size == 15 and edges(tab).size == 6
+  for box in boxes {
+    expect box.x >= 0.0 and box.x + box.width <= F64(width)
+    expect box.y >= 0.0 and box.y + box.height <= F64(height)
+    expect min(box.width, box.height) >= 24.0 and boxes.count(other => other.overlaps(box)) == 1
+  }
+
+  for part in ["html", ".readings", ".progress"] {
+    expect not tab.overflows_horizontally(css(part))
+  }
+}
+
+test "all that a player needs to tune fits on one screen, as soon as a challenge starts" {
+  set_time_limit(120s)
+  tab = open_on_device(each(false, true))
+  for (width, height) in sizes_to_fit {
+    tab.resize(width, height)
+    start_challenge(tab, 18)
+    expect_all_in_view(tab, width, height)
+    tab.click(segment("A1"))
+    tab.scroll_by(css("html"), 0, -9999)
+    expect tab.bounding_box(css("h1")).y > 0.0
+    expect_all_in_view(tab, width, height)
+  }
+}
+
+test "it still fits with the longest advice and the result, and no nudge button moves meanwhile" {
+  set_time_limit(240s)
+  (width, height) = each(sizes_to_fit)
+  tab = open_on_device(true)
+  tab.resize(width, height)
+  var player = Player { tab }
+  start_challenge(tab, 3)
+  three = to_stack(tab)
+  tab.scroll_by(css("html"), 0, -9999)
+  buttons = tab.bounding_boxes(css(".nudges button"))
+  use_tool(tab, "Cover", ["A1"])
+  tab.click("Tune")
+  for label in three { player.stack(label) }
+  tab.click(segment("A1"))
+  expect advice(tab).ends_with("Uncover them all to finish.")
+  expect_all_in_view(tab, width, height)
+  expect tab.bounding_boxes(css(".nudges button")) == buttons
+
+  use_tool(tab, "Cover", ["A1"])
+  tab.click("Tune")
+  player.win()
+  tab.click(segment("A1"))
+  expect_all_in_view(tab, width, height)
+  expect tab.bounding_boxes(css(".nudges button")) == buttons
+}
+
+test "choosing Tune brings the star back, if the page was scrolled to reach the tools" {
+  tab = open_on_device(true)
+  tab.resize(320, 640)
+  tab.scroll_by(css("html"), 0, 300)
+  expect tab.bounding_box(css(".sky")).y < 0.0
+  tab.tap("Tune")
+  expect tab.bounding_box(css(".sky")).y >= 0.0
 }

@@ -1,5 +1,5 @@
 // Steps and questions that the page's tests share.
-import test_tabs { BrowserTab, TestColor, css, open_tab, wait }
+import test_tabs { BrowserTab, TestColor, css, open_blank_tab, open_tab, wait }
 import ./vector { Vector }
 
 // Ten frames a second is the fewest at which the telescope keeps real time. The wind is stopped, so
@@ -10,6 +10,15 @@ pub fn open_page() -> BrowserTab {
   tab.click("Still")
   tab.click("Start over")
   wait(200ms)
+  tab
+}
+
+// The buttons are larger on a touch screen.
+pub fn open_on_device(has_touch_screen: Bool) -> BrowserTab {
+  tab = open_blank_tab()
+  if has_touch_screen { tab.add_touch_screen() }
+  tab.visit("/")
+  tab.set_frame_rate(10)
   tab
 }
 

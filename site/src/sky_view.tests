@@ -1,6 +1,7 @@
-import test_tabs { BrowserTab, css, open_blank_tab, wait }
+import test_tabs { BrowserTab, css, wait }
 import ./helpers {
-  gauges, has_spot_at, marker_at, open_page, point_at_mirror, sky_at, try_experiment, use_tool,
+  gauges, has_spot_at, marker_at, open_on_device, start_challenge, open_page, point_at_mirror,
+  sky_at, try_experiment, use_tool,
 }
 import ./layout { Place }
 
@@ -89,16 +90,6 @@ test "on a small phone, all eighteen stars are clear of the buttons, and in view
   }
 }
 
-// The buttons are larger on a touch screen.
-fn open_on_device(has_touch_screen: Bool) -> BrowserTab {
-  tab = open_blank_tab()
-  if has_touch_screen { tab.add_touch_screen() }
-  tab.visit("/")
-  tab.set_frame_rate(10)
-  tab
-}
-
-// The sizes lie on both sides of each one at which the style sheet changes its layout.
 test "no button lies over the star's picture, at any size of window" {
   set_time_limit(120s)
   tab = open_on_device(each(false, true))
@@ -108,6 +99,19 @@ test "no button lies over the star's picture, at any size of window" {
   tab.click("Motor")
   wait(1s)
   expect tab.is_visible("Switch on")
+  expect_no_button_over_star(tab)
+}
+
+test "nor does one with Tune, or in a challenge" {
+  set_time_limit(120s)
+  tab = open_on_device(each(false, true))
+  start_challenge(tab, 3)
+  tab.click(each("Tune", "Motor"))
+  expect_no_button_over_star(tab)
+}
+
+// The sizes lie on both sides of each one at which the style sheet changes its layout.
+fn expect_no_button_over_star(tab: BrowserTab) {
   for width in [240, 320, 352, 353, 390, 480, 481, 576, 577, 700, 844, 1024, 1366, 2560] {
     for height in [240, 390, 512, 513, 640, 844, 1440] {
       tab.resize(width, height)

@@ -18,8 +18,8 @@ pub view Toolbar() {
         </button>
       }
     </div>
-    <button class="primary" on.click={telescope.shake()}>
-      <Icon name={icons.vibrate}/>"Shake the frame"
+    <button class="primary" aria-label="Shake the frame" on.click={telescope.shake()}>
+      <Icon name={icons.vibrate}/><span>"Shake"<span class="if-room">" the frame"</span></span>
     </button>
     <p class="hint">{touch.tool.hint}<AllAtOnce/></p>
   </div>

@@ -5,7 +5,13 @@ import ./telescope
 import ./tuner
 
 pub view Nudges() {
-  <div class="nudges" role="group" aria-label="Nudge {tuner.chosen.label}">
+  // On a phone, the page may have been scrolled to reach Tune.
+  <div
+    class="nudges"
+    role="group"
+    aria-label="Nudge {tuner.chosen.label}"
+    on.mount={Window.scroll_into_view("sky")}
+  >
     for way in Way.all {
       <button on.click={tuner.nudge(way)}>{way.label}</button>
     }
