@@ -25,6 +25,23 @@ pub view About(on.close) {
       "so in the end they all line up with that."
     </p>
     <p>
+      <strong>"Tune. "</strong>
+      "Tap or drag a hexagon to choose it. Left, Right, Up and Down move its spot, which has a ring "
+      "round it, or an arrow if it’s outside the close-up. Raise and Lower move the whole segment. A "
+      "nudge is Coarse, 500 nm, or Fine, 50 nm, as far as the stops at 7,500 nm, and a motor that’s "
+      "on works against it. The readings show how its mount is tilted, and how far it stands above "
+      "(+) or below (−) each neighbor."
+    </p>
+    <p>
+      <strong>"First light. "</strong>
+      "Line up 3, 6 or 18 scrambled segments by hand, as Webb’s team did. First stack the spots, "
+      "until no mount is tilted by more than 80 nm. Then phase them: level each segment, working "
+      "outward from the hub. You win when the mirror, at rest, would have a Sharpness of at least "
+      "90% and a Largest step of at most 200 nm, with nothing covered or held. A segment that’s "
+      "1,000 nm out looks nearly right, so trust its edges. Each drag or nudge is a move, and "
+      "switching on any motor ends the attempt."
+    </p>
+    <p>
       <strong>"What’s real. "</strong>
       "The layout and the names are the James Webb Space Telescope’s, and the star is worked out "
       "from the waves, in false color. But Webb lines up its mirror from pictures of a star. It’s "
@@ -32,7 +49,8 @@ pub view About(on.close) {
     </p>
     <p>
       <strong>"Keys. "</strong>
-      "Tab goes to a hexagon, and Enter taps it. To drag it, hold Shift and press the arrows."
+      "Tab goes to a hexagon, and Enter taps it. To drag it, hold Shift and press the arrows. "
+      "With Tune, Enter chooses it, and the arrows alone nudge the chosen one."
     </p>
     <shortcuts.Sheet commands={commands.all}/>
     <footer><button class="primary" on.click={on.close()}>"Back to the mirror"</button></footer>

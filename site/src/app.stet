@@ -85,7 +85,7 @@ claim never uses telescope.uncover_all except [AllAtOnce, telescope.start_over, 
 claim never uses touch.tap except [touch.lift, SegmentButton]
 claim never uses touch.steer except [SegmentButton]
 claim never uses telescope.nudge except [tuner.nudge]
-claim never uses tuner.nudge except [Nudges]
+claim never uses tuner.nudge except [Nudges, commands.press]
 claim never uses touch.press except [MirrorView]
 claim never uses touch.move except [MirrorView]
 claim never uses touch.lift except [MirrorView]

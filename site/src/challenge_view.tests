@@ -25,8 +25,26 @@ fn number_in(word: Str) -> Int {
 // Someone who goes only by what the page shows, and keeps their own count of moves until they win.
 type Player { tab: BrowserTab, uses_keys: Bool = false, moves: Int = 0 }
 
+table key_for(button: Str) -> Str? {
+  "Left"  => "left"
+  "Right" => "right"
+  "Up"    => "up"
+  "Down"  => "down"
+  "Raise" => "pageup"
+  "Lower" => "pagedown"
+  else    => none
+}
+
+// By keyboard, it nudges with the shortcuts, and tabs its way to any other control.
 fn Player.press(self, target: Str) {
-  if @uses_keys { @tab.press_in(target, "enter") } else { @tab.click(target) }
+  if not @uses_keys { return @tab.click(target) }
+  if key_for(target) is some(key) { return @tab.press(key) }
+  for _ in 0..60 {
+    if @tab.is_focused(target) { return @tab.press("enter") }
+    @tab.press("tab")
+  }
+
+  panic("Tab never reaches {target}")
 }
 
 // Nudges a reading to within 25 nm of zero, with `less` if it's above that and `more` if it's
@@ -34,7 +52,10 @@ fn Player.press(self, target: Str) {
 fn Player.cancel_out(edit self, reading: Int, less: Str, more: Str) {
   fine_steps = (reading.abs() + 25) / 50
   for (stride, count) in [("Coarse", fine_steps / 10), ("Fine", fine_steps % 10)] {
-    if count > 0 { @press(stride) }
+    if count > 0 and @tab.attribute(stride, "aria-pressed") == "false" {
+      if @uses_keys { @tab.press("x") } else { @tab.click(stride) }
+    }
+
     for _ in 0..count {
       if heading(@tab) != "First light!" { @moves += 1 }
       @press(if reading > 0 { less } else { more })

@@ -1,5 +1,7 @@
 import test_tabs { role, wait }
-import ./helpers { gauges, is_middle_white, open_page }
+import ./helpers {
+  chosen, edges, gauges, is_middle_white, open_page, segment, switch_motors_off, tilt,
+}
 
 with test_tabs
 
@@ -36,6 +38,10 @@ test "the explanation opens and closes, and keys don't reach the mirror behind i
   tab = open_page()
   tab.click("How it works")
   expect tab.has_text(role(:dialog), "Shake the frame")
+  for topic in ["Tune.", "First light.", "Tune: Raise"] {
+    expect tab.has_text(role(:dialog), topic)
+  }
+
   tab.press("s")
   tab.press("escape")
   wait(1s)
@@ -43,4 +49,25 @@ test "the explanation opens and closes, and keys don't reach the mirror behind i
   tab.click("How it works")
   tab.click("Back to the mirror")
   expect tab.count(role(:dialog)) == 0
+}
+
+test "keys nudge the chosen segment with Tune alone, and go on while they're held" {
+  tab = open_page()
+  switch_motors_off(tab)
+  for key in ["left", "pageup", "x", "t"] { tab.press(key) }
+  expect tilt(tab) == ["0 sideways", "0 up or down"] and edges(tab)[0] == "Hub 0"
+
+  tab.press_in(segment("A4"), "enter")
+  for key in ["pageup", "x", "pagedown"] { tab.press(key) }
+  expect chosen(tab) == "A4" and edges(tab)[0] == "Hub +450"
+  for key in ["left", "up", "x", "down"] { tab.press(key) }
+  tab.key_down("right")
+  tab.key_repeat("right")
+  tab.key_up("right")
+  expect tilt(tab) == ["950 right", "450 down"]
+
+  // The buttons take Enter. With Shift, an arrow drags, and doesn't nudge too.
+  tab.press_in("Up", "enter")
+  tab.press_in(segment("A4"), "shift+left")
+  expect tilt(tab) == ["950 right", "50 up"]
 }
