@@ -56,6 +56,8 @@ fn random_length(least: F64, most: F64, edit rng: Rng) -> F64 {
 
 // The mirror to start from. Only its seats are scrambled, so the spots swing out from the middle.
 pub fn Challenge.first_mirror(self) -> Mirror {
+  claim every place: Place { not result.at(place).is_motor_on }
+
   var mirror = Mirror()
   for place in Place.all {
     mirror.switch_motor(place, false)

@@ -27,16 +27,21 @@ pub spec fn is_unmoved(before: Mirror, after: Mirror) -> Bool {
   }
 }
 
-// The segment at `place` has moved by just `step`, with no change of speed, and no other has
-// changed at all.
+// The segment at `place` has moved by just `step` if it could, and otherwise not at all. Its speed
+// hasn't changed, and nor has any other segment.
 pub spec fn is_nudged(before: Mirror, after: Mirror, place: Place, step: Pose) -> Bool {
   (was, now) = (before.at(place), after.at(place))
-  identical(now.seat, was.seat + step)
-    and identical(now.pose, (was.pose + step).limited_to(travel))
-    and identical(now.speed, was.speed)
-    and every other: Place {
-      other == place or identical(after.at(other), before.at(other))
-    }
+  is_right = if was.can_take(step) {
+    identical(now.seat, was.seat + step)
+      and identical(now.pose, (was.pose + step).limited_to(travel))
+      and identical(now.speed, was.speed)
+  } else {
+    identical(now, was)
+  }
+
+  is_right and every other: Place {
+    other == place or identical(after.at(other), before.at(other))
+  }
 }
 
 pub fn Mirror.new() -> Mirror {
@@ -91,7 +96,8 @@ pub fn Mirror.knock(edit self, place: Place, knock: Knock) {
 
 // Returns whether it did anything.
 pub fn Mirror.nudge(edit self, place: Place, step: Pose) -> Bool {
-  claim if result { is_nudged(old self, self, place, step) } else { is_unmoved(old self, self) }
+  claim result == old @at(place).can_take(step)
+  claim is_nudged(old self, self, place, step)
 
   @segments[Int(place)].nudge(step)
 }

@@ -56,7 +56,7 @@ pub fn Segment.knock(edit self, knock: Knock) {
 
 // The player's own adjustment, which pays no heed to the motor. Returns whether it did anything.
 pub fn Segment.nudge(edit self, step: Pose) -> Bool {
-  claim result == (old @hand is none and (old @seat + step).is_within(travel + rounding))
+  claim result == (old self).can_take(step)
   claim if not result { identical(self, old self) }
   claim if result {
     identical(self, Segment { ..old self, seat: old @seat + step, pose: @pose })
@@ -69,6 +69,11 @@ pub fn Segment.nudge(edit self, step: Pose) -> Bool {
   @seat += step
   @pose = (@pose + step).limited_to(travel)
   true
+}
+
+// Only a hand or a stop gets in the way of a nudge.
+pub spec fn Segment.can_take(self, step: Pose) -> Bool {
+  @hand is none and (@seat + step).is_within(7.5 + 1e-9)
 }
 
 // Moves the seat, which carries the springs and the hexagon with it. This is all that a motor can

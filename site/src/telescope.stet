@@ -7,7 +7,7 @@ import ./experiment { Experiment, best_lens }
 import ./frame { Frame }
 import ./knocks
 import ./layout { Place }
-import ./mirror { Mirror, is_unmoved }
+import ./mirror { Mirror, is_nudged, is_unmoved }
 import ./pose { Pose }
 import ./settings
 import ./ticks { Tick }
@@ -29,6 +29,10 @@ pub live beams = reflect(@mirror.poses(), @covered)
 pub live to_stack: List<Place> = if is_playing(@first_light) { unstacked(@mirror) } else { [] }
 
 fn is_playing(attempt: Challenge?) -> Bool { attempt?.outcome == :playing }
+
+// No motor is ever on while a challenge can still be won.
+tested claim not is_playing(@first_light)
+  or Place.all.all(place => not @mirror.at(place).is_motor_on)
 
 // This has a name so that app.stet can say who else may make a mirror.
 fn first_mirror() -> Mirror { Mirror() }
@@ -56,6 +60,11 @@ pub fn tick(time: F64, seconds: Tick) {
 // Each tick calls this. So does a nudge or a motor's switch, since another could come before the
 // next tick.
 fn judge() {
+  claim identical((@mirror, @covered), (old @mirror, old @covered))
+  claim if is_playing(old @first_light) and any place: Place { @mirror.at(place).is_motor_on } {
+    @first_light?.outcome == :taken_over
+  }
+
   claim if is_playing(old @first_light) {
     (@first_light?.outcome == :won) == is_first_light(@mirror, @covered)
   } else {
@@ -66,6 +75,8 @@ fn judge() {
 }
 
 pub fn count_move() {
+  claim identical((@mirror, @covered), (old @mirror, old @covered))
+
   if edit @first_light is some(attempt) { attempt.count_move() }
 }
 
@@ -85,7 +96,7 @@ pub fn shove(push: Vector) {
 }
 
 pub fn hold(place: Place, tilt: Vector?) {
-  claim identical(@covered, old @covered)
+  claim is_unmoved(old @mirror, @mirror) and identical(@covered, old @covered)
 
   @mirror.hold(place, tilt)
 }
@@ -106,7 +117,7 @@ pub fn flick(place: Place, offset: Vector) {
 }
 
 pub fn nudge(place: Place, step: Pose) {
-  claim identical(@covered, old @covered)
+  claim is_nudged(old @mirror, @mirror, place, step) and identical(@covered, old @covered)
 
   if @mirror.nudge(place, step) { count_move() }
   judge()
@@ -162,8 +173,16 @@ pub fn switch_all_motors(is_on: Bool) {
   claim every place: Place { @mirror.at(place).is_motor_on == is_on }
   claim if is_playing(old @first_light) and is_on { @first_light?.outcome == :taken_over }
 
-  for place in Place.all { @mirror.switch_motor(place, is_on) }
+  switch_each_motor(edit @mirror, is_on)
   judge()
+}
+
+// The loop is apart from the vars, so that the prover can see that it leaves the others alone.
+fn switch_each_motor(edit target: Mirror, is_on: Bool) {
+  claim is_unmoved(old target, target)
+  claim every place: Place { target.at(place).is_motor_on == is_on }
+
+  for place in Place.all { target.switch_motor(place, is_on) }
 }
 
 pub fn set_up(experiment: Experiment) {

@@ -198,6 +198,8 @@ pub fn move(pointer: Int, point: Vector) {
 }
 
 fn begin_drag(place: Place) {
+  claim identical(telescope.mirror, old telescope.mirror)
+
   telescope.count_move()
   if @hands.tool == :tune { tuner.choose(place) }
 }

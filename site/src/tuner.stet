@@ -1,6 +1,6 @@
 // What the Tune tool is set to.
 import ./layout { Place }
-import ./mirror { is_nudged, is_unmoved }
+import ./mirror { is_nudged }
 import ./nudges { Stride, Way }
 import ./telescope
 
@@ -17,7 +17,7 @@ pub fn nudge(way: Way) {
     telescope.mirror,
     old @chosen,
     nudges.step(way, old @stride),
-  ) or is_unmoved(old telescope.mirror, telescope.mirror)
+  )
 
   telescope.nudge(@chosen, nudges.step(way, @stride))
 }
