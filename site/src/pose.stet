@@ -22,6 +22,6 @@ pub fn Pose.limited_to(self, largest: F64) -> Pose {
   Pose { piston: @piston.clamp(-largest, largest), tilt: @tilt.limited_to(largest) }
 }
 
-pub fn Pose.is_within(self, largest: F64) -> Bool {
+pub spec fn Pose.is_within(self, largest: F64) -> Bool {
   -largest <= @piston <= largest and (@tilt.x * @tilt.x + @tilt.y * @tilt.y).sqrt() <= largest
 }

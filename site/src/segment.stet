@@ -65,8 +65,10 @@ pub fn Segment.nudge(edit self, step: Pose) -> Bool {
   // The hexagon goes with its seat, unless it has swung so far out that it meets a stop.
   claim if result { identical(@pose, (old @pose + step).limited_to(travel)) }
 
-  if @hand is not none or not (@seat + step).is_within(travel + rounding) { return false }
-  @seat += step
+  moved = @seat + step
+  fits = moved.piston.abs() <= travel + rounding and moved.tilt.length() <= travel + rounding
+  if @hand is not none or not fits { return false }
+  @seat = moved
   @pose = (@pose + step).limited_to(travel)
   true
 }
