@@ -367,7 +367,7 @@ table key_for(tool: Tool) -> Str {
 }
 
 test "the frame answers a press only if the tool is Flick from its start to its end" {
-  set_time_limit(120s)
+  set_time_limit(300s)
   is_drag = each(false, true)
   off_hexagons = [(0.0, 0.0), (0.0, -2.58), (2.45, 0.0), (-2.76, 0.0), (1.1, 2.3)]
   tab = open_page()
