@@ -69,6 +69,10 @@ pub fn Mirror.seats(self) -> List<Pose> {
   @segments.map(segment => segment.seat)
 }
 
+pub fn Mirror.at_rest(self) -> Mirror {
+  Mirror { segments: @segments.map(segment => segment.at_rest()) }
+}
+
 pub fn Mirror.readings(self, place: Place) -> List<Reading> {
   claim sensors.are_edge_readings(result, @poses(), place)
 
