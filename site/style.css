@@ -151,6 +151,7 @@ main {
 /* A spot can be parked anywhere in the picture, so these stay outside it. */
 .sky-options {
   grid-area: sky-options;
+  container-type: inline-size;
   display: flex;
   flex-wrap: wrap;
   justify-content: center;
@@ -158,6 +159,15 @@ main {
 
   button { padding-inline: 0.5rem; color: #b9c2de }
   [aria-pressed="true"] { color: var(--primary); background: rgb(38 46 71 / 0.8) }
+
+  .undo { margin-inline-start: 0.5rem; color: var(--foreground); touch-action: manipulation }
+  .undo:not(:hover, :active) { background: #222b49 }
+}
+
+/* This makes room for Undo in the same row. */
+@container (max-width: 21rem) {
+  .sky-options .ghost { padding-inline: 0.3rem }
+  .sky-options .ghost svg { display: none }
 }
 
 .toolbar {
@@ -345,7 +355,7 @@ main {
     --view: min(100vw - 1.5rem - var(--side), 30rem, max(11rem, (100dvh - 17.5rem) / 2));
     display: grid;
     grid-template-columns: 1fr var(--view) auto 1fr;
-    grid-template-areas: "title title title title" ". sky readings ." ". sky-options readings ." ". mirror nudges .";
+    grid-template-areas: "title title title title" ". sky readings ." ". sky-options sky-options ." ". mirror nudges .";
     gap: 0.3rem 0;
     padding-inline: 0.5rem;
 
@@ -356,7 +366,7 @@ main {
 
     .sky { scroll-margin-top: 3rem }
     .sky-options { gap: 0; flex-wrap: nowrap }
-    .sky-options svg { display: none }
+    .sky-options .ghost svg { display: none }
     .nudges, .readings { align-self: center; width: var(--side); margin-inline-start: 0.5rem }
 
     .nudges { display: grid; grid-template-columns: 1fr 1fr }
@@ -369,6 +379,12 @@ main {
     /* This is room for six edges, so that the tilt stays put when a segment has fewer. */
     .readings dl { height: 6lh; align-content: start }
     .progress { font-size: clamp(0.78rem, 3.6vw, 0.9rem) }
+  }
+
+  /* Undo goes above the nudges, and the other three stay in the middle under the star. */
+  main:has(.nudges) .sky-options {
+    > :first-child, .undo { margin-inline-start: auto }
+    .undo { width: var(--side) }
   }
 }
 

@@ -19,6 +19,7 @@ import ./toolbar { AllAtOnce, Toolbar }
 import ./touch
 import ./tuner
 import ./tuner_view { Nudges, Readings }
+import ./undo_view { UndoButton }
 
 const config = site.Config { base: "./", wasm: ["site/src/camera"] }
 
@@ -79,7 +80,7 @@ claim never uses telescope.toggle_motor except [touch.tap]
 claim never uses telescope.switch_all_motors except [AllAtOnce, SwitchOn]
 claim never uses telescope.toggle_cover except [touch.tap]
 claim never uses telescope.cover_all except [AllAtOnce]
-claim never uses telescope.uncover_all except [AllAtOnce, telescope.start_over, telescope.begin]
+claim never uses telescope.uncover_all except [AllAtOnce]
 
 // Nothing else may act as the player's hand.
 claim never uses touch.tap except [touch.lift, SegmentButton]
@@ -112,7 +113,7 @@ view Page() {
     <Masthead/>
     <div class="stage">
       <MirrorView/>
-      <SkyView/>
+      <SkyView><UndoButton/></SkyView>
       <Toolbar/>
       if touch.tool == :tune {
         <Nudges/>

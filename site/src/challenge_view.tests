@@ -275,10 +275,11 @@ test "the hexagons that are still to stack have a blue ring, with any tool" {
 
 const sizes_to_fit = [(320, 640), (390, 844), (1366, 800)]
 
+// Undo is one of the buttons under the star.
 fn expect_all_in_view(tab: BrowserTab, width: Int, height: Int) {
   parts = css(".sky canvas, .sky-options button, .mirror, .nudges button, .readings, .progress")
   boxes = tab.bounding_boxes(parts)
-  expect boxes.size == 15 and edges(tab).size == 6
+  expect boxes.size == 16 and boxes.has(tab.bounding_box("Undo")) and edges(tab).size == 6
   for box in boxes {
     expect box.x >= 0.0 and box.x + box.width <= F64(width)
     expect box.y >= 0.0 and box.y + box.height <= F64(height)

@@ -6,7 +6,16 @@ import ./telescope
 import ./touch { Tool }
 import ./tuner
 
-pub type Action = shake | choose(Tool) | names | close_up | slow | start_over | nudge(Way) | stride
+pub type Action =
+  | shake
+  | choose(Tool)
+  | names
+  | close_up
+  | slow
+  | start_over
+  | undo
+  | nudge(Way)
+  | stride
 
 const with_any_tool: List<Command<Action>> = [
   Command { id: :shake, label: "Shake the frame", keys: "s" },
@@ -18,6 +27,8 @@ const with_any_tool: List<Command<Action>> = [
   Command { id: :close_up, label: "Close-up", keys: "z" },
   Command { id: :slow, label: "Slow motion", keys: "l" },
   Command { id: :start_over, label: "Start over", keys: "r" },
+  Command { id: :undo, label: "Undo", keys: "u" },
+  Command { id: :undo, label: "Undo", keys: "mod+z" },
 ]
 
 // With the other tools, these keys are left to scroll the page.
@@ -47,6 +58,7 @@ pub fn press(key: KeyEvent) {
     :close_up => settings.toggle_lens()
     :slow => settings.toggle_slow()
     :start_over => telescope.start_over()
+    :undo => telescope.undo()
     :nudge(way) => tuner.nudge(way)
     :stride => tuner.set_stride(if tuner.stride == :coarse { :fine } else { :coarse })
   }

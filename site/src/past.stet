@@ -45,5 +45,5 @@ pub fn Past.take_back(edit self, now: Snapshot) -> Snapshot? {
 }
 
 fn Past.note_motors(edit self, mirror: Mirror) {
-  if Place.all.any(place => mirror.at(place).is_motor_on) { @motor_uses += 1 }
+  if mirror.has_motor_on() { @motor_uses += 1 }
 }

@@ -44,7 +44,9 @@ pub fn Segment.hold(edit self, tilt: Vector?) { @hand = tilt }
 pub fn Segment.switch_motor(edit self, is_on: Bool) { @is_motor_on = is_on }
 
 // The same segment, let go and lying still on its seat.
-pub fn Segment.at_rest(self) -> Segment { Segment { ..self, pose: @seat, speed: Pose {}, hand: none } }
+pub fn Segment.at_rest(self) -> Segment {
+  Segment { ..self, pose: @seat, speed: Pose {}, hand: none }
+}
 
 pub fn Segment.knock(edit self, knock: Knock) {
   claim identical(self, Segment {

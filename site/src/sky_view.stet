@@ -12,7 +12,8 @@ const arrow_reach = 44.0
 
 live percent_per_tilt = 100.0 * settings.lens.pixels_per_tilt / F64(camera.size)
 
-pub view SkyView() {
+// `children` goes at the end of the row of buttons under the star.
+pub view SkyView(children: view()) {
   <div id="sky" class="sky">
     <Film key={settings.lens} lens={settings.lens}/>
     for beam in telescope.beams key beam.place {
@@ -30,6 +31,7 @@ pub view SkyView() {
     <Toggle is_on={settings.is_slow} on.click={settings.toggle_slow()}>
       <Icon name={icons.snail}/>"Slow"
     </Toggle>
+    children()
   </div>
 }
 

@@ -8,6 +8,7 @@ import ./frame { Frame }
 import ./knocks
 import ./layout { Place }
 import ./mirror { Mirror, is_nudged, is_unmoved }
+import ./past { Past, Snapshot }
 import ./pose { Pose }
 import ./settings
 import ./ticks { Tick }
@@ -21,6 +22,8 @@ pub var frame = Frame()
 
 // This stays, with its result, after it has ended.
 pub var first_light: Challenge? = none
+
+pub var history = Past()
 
 var rng = random.new(Random.below(1_000_000_000))
 
@@ -74,6 +77,22 @@ fn judge() {
   if edit @first_light is some(attempt) { attempt.judge(@mirror, @covered) }
 }
 
+fn snapshot() -> Snapshot {
+  Snapshot { mirror: @mirror, covered: @covered, first_light: @first_light }
+}
+
+// Each action calls this once, before it changes anything.
+pub fn remember() { @history.record(snapshot()) }
+
+pub fn undo() {
+  before = @history.take_back(snapshot()) else return
+  touch.cancel_all()
+  @mirror = before.mirror
+  @covered = before.covered
+  @first_light = before.first_light
+  @frame = Frame()
+}
+
 pub fn count_move() {
   claim identical((@mirror, @covered), (old @mirror, old @covered))
 
@@ -84,6 +103,7 @@ pub fn shake() {
   claim never uses Mirror.at
   claim never uses Mirror.poses
 
+  remember()
   shove(knocks.random_direction(edit @rng))
   chimes.jangle()
 }
@@ -107,6 +127,7 @@ pub fn flick(place: Place, offset: Vector) {
   claim never uses Mirror.at
   claim never uses Mirror.poses
 
+  remember()
   direction = if offset.length() < 0.15 {
     knocks.random_direction(edit @rng)
   } else {
@@ -119,7 +140,12 @@ pub fn flick(place: Place, offset: Vector) {
 pub fn nudge(place: Place, step: Pose) {
   claim is_nudged(old @mirror, @mirror, place, step) and identical(@covered, old @covered)
 
-  if @mirror.nudge(place, step) { count_move() }
+  before = snapshot()
+  if @mirror.nudge(place, step) {
+    @history.record(before)
+    count_move()
+  }
+
   judge()
 }
 
@@ -137,6 +163,7 @@ pub fn toggle_cover(place: Place) {
 
   claim every beam in @beams { identical(beam.pose, (old @mirror).at(beam.place).pose) }
 
+  remember()
   if @covered.has(place) { @covered.swap_remove(place) } else { @covered.add(place) }
 }
 
@@ -150,6 +177,7 @@ pub fn toggle_motor(place: Place) {
     @first_light?.outcome == :taken_over
   }
 
+  remember()
   @mirror.switch_motor(place, not @mirror.at(place).is_motor_on)
   judge()
 }
@@ -158,6 +186,7 @@ pub fn cover_all() {
   claim identical(@mirror, old @mirror)
   claim every place: Place { @covered.has(place) }
 
+  if Place.all.any(place => not @covered.has(place)) { remember() }
   @covered = Set.of(Place.all)
 }
 
@@ -165,6 +194,7 @@ pub fn uncover_all() {
   claim identical(@mirror, old @mirror)
   claim every place: Place { not @covered.has(place) }
 
+  if Place.all.any(place => @covered.has(place)) { remember() }
   @covered = Set()
 }
 
@@ -173,6 +203,7 @@ pub fn switch_all_motors(is_on: Bool) {
   claim every place: Place { @mirror.at(place).is_motor_on == is_on }
   claim if is_playing(old @first_light) and is_on { @first_light?.outcome == :taken_over }
 
+  if Place.all.any(place => @mirror.at(place).is_motor_on != is_on) { remember() }
   switch_each_motor(edit @mirror, is_on)
   judge()
 }
@@ -188,6 +219,7 @@ fn switch_each_motor(edit target: Mirror, is_on: Bool) {
 pub fn set_up(experiment: Experiment) {
   claim @first_light is none
 
+  remember()
   touch.cancel_all()
   @first_light = none
   experiment.arrange(edit @mirror)
@@ -198,10 +230,11 @@ pub fn set_up(experiment: Experiment) {
 pub fn start_over() {
   claim @first_light is none
 
+  remember()
   touch.cancel_all()
   @first_light = none
   @mirror = Mirror()
-  uncover_all()
+  @covered = Set()
   settings.set_lens(:wide)
 }
 
@@ -216,11 +249,12 @@ fn begin(attempt: Challenge) {
     not @mirror.at(place).is_motor_on and not @covered.has(place)
   }
 
+  remember()
   touch.cancel_all()
   touch.choose(:tune)
   @mirror = attempt.first_mirror()
   @first_light = attempt
-  uncover_all()
+  @covered = Set()
   settings.set_wind(:still)
   settings.set_lens(:wide)
 }

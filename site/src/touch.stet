@@ -183,6 +183,8 @@ pub fn move(pointer: Int, point: Vector) {
     if grip.place is some(place) {
       grip.first_tilt = telescope.mirror.at(place).pose.tilt
       begin_drag(place)
+    } else {
+      telescope.remember()
     }
   }
 
@@ -200,6 +202,7 @@ pub fn move(pointer: Int, point: Vector) {
 fn begin_drag(place: Place) {
   claim identical(telescope.mirror, old telescope.mirror)
 
+  telescope.remember()
   telescope.count_move()
   if @hands.tool == :tune { tuner.choose(place) }
 }
