@@ -42,6 +42,12 @@ pub view About(on.close) {
       "switching on any motor ends the attempt."
     </p>
     <p>
+      <strong>"Undo. "</strong>
+      "Undo, U or Ctrl+Z takes back your last action, as far as the last 100. Every mount, cover and "
+      "switch goes back to how it was just before, and so does First light, with its moves. But it "
+      "can’t be won once a motor has been on, and Start over switches them all on. There’s no redo."
+    </p>
+    <p>
       <strong>"What’s real. "</strong>
       "The layout and the names are the James Webb Space Telescope’s, and the star is worked out "
       "from the waves, in false color. But Webb lines up its mirror from pictures of a star. It’s "

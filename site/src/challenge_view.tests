@@ -273,6 +273,109 @@ test "the hexagons that are still to stack have a blue ring, with any tool" {
   expect advice(tab).starts_with("1 spot to stack.")
 }
 
+// The stage, the moves and the chosen segment's readings.
+fn standing(tab: BrowserTab) -> List<Text> {
+  tab.texts(css(".progress h2, .moves")) + tilt(tab) + edges(tab)
+}
+
+test "Undo takes back a shake or Try again, with the moves, and the game can still be won" {
+  set_time_limit(300s)
+  tab = open_page()
+  var player = Player { tab }
+  start_challenge(tab, 6)
+  for label in to_stack(tab) { player.stack(label) }
+  tab.click(segment("A1"))
+  noted = standing(tab)
+  expect noted[..2] == ["Phase", "{player.moves} moves"]
+
+  tab.click("Shake the frame")
+  expect advice(tab).starts_with("18 spots to stack.")
+  nudge(tab, "Raise", times: 2)
+  expect moves(tab) == "{player.moves + 2} moves"
+  for _ in 0..3 { tab.click("Undo") }
+  expect standing(tab) == noted
+
+  // Neither of the last two switches a motor on.
+  experiment = css(".experiments button", showing: "Eighteen stars")
+  for slip in ["Try again", "First light with 3 segments", experiment] {
+    tab.click(slip)
+    wait(500ms)
+    tab.click("Undo")
+    expect standing(tab) == noted
+  }
+
+  put_finger(tab, 1, 0.0, -1.0)
+  slide_finger(tab, 1, 1.0, -1.0)
+  wait(500ms)
+  tab.finger_up()
+  expect moves(tab) == "{player.moves + 1} moves"
+  tab.click("Undo")
+  expect standing(tab) == noted
+  player.win()
+}
+
+// Makes the Fine nudges that level each segment, and returns the one that wins.
+fn Player.level_until_won(edit self) -> Text {
+  @press("Fine")
+  for place in Place.all {
+    @press(segment(place.label))
+    height = number_in(edges(@tab)[0].words().list()[1])
+    way = if height > 0 { "Lower" } else { "Raise" }
+    for _ in 0..(height.abs() + 25) / 50 {
+      @press(way)
+      @moves += 1
+      if heading(@tab) == "First light!" { return way }
+    }
+  }
+
+  panic("it was never won")
+}
+
+test "Undo takes back a win, and brings one back" {
+  set_time_limit(300s)
+  tab = open_page()
+  var player = Player { tab }
+  start_challenge(tab, 3)
+  for label in to_stack(tab) { player.stack(label) }
+  winning_nudge = player.level_until_won()
+  result = "You lined the mirror up by hand, in {player.moves} moves."
+  expect advice(tab) == result
+
+  tab.click("Undo")
+  wait(1s)
+  expect heading(tab) == "Phase" and moves(tab) == "{player.moves - 1} moves"
+  tab.click(winning_nudge)
+  expect advice(tab) == result
+  for slip in ["First light with 18 segments", "Start over"] {
+    tab.click(slip)
+    expect heading(tab) != "First light!"
+    tab.click("Undo")
+    expect heading(tab) == "First light!" and advice(tab) == result
+  }
+}
+
+test "once a motor has been on, Undo puts the mirror back, but no Undo reopens the challenge" {
+  set_time_limit(120s)
+  slip = each(["Motor", "All on"], ["Motor", segment("C2")], ["Tune", "Start over"])
+  tab = open_page()
+  start_challenge(tab, 18)
+  first = edges(tab)
+  nudge(tab, "Raise")
+  second = edges(tab)
+  for button in slip { tab.click(button) }
+  wait(1s)
+  tab.click("Tune")
+  for readings in [second, first] {
+    tab.click("Undo")
+    expect edges(tab) == readings and gauges(tab)[3] == "0 of 18"
+    expect heading(tab) == "The motors took over."
+  }
+
+  // A new attempt has had no help.
+  for button in ["Try again", "Raise", "Undo"] { tab.click(button) }
+  expect heading(tab) == "Stack" and moves(tab) == "0 moves"
+}
+
 const sizes_to_fit = [(320, 640), (390, 844), (1366, 800)]
 
 // Undo is one of the buttons under the star.

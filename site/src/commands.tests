@@ -38,7 +38,7 @@ test "the explanation opens and closes, and keys don't reach the mirror behind i
   tab = open_page()
   tab.click("How it works")
   expect tab.has_text(role(:dialog), "Shake the frame")
-  for topic in ["Tune.", "First light.", "Tune: Raise"] {
+  for topic in ["Tune.", "First light.", "Undo.", "Tune: Raise"] {
     expect tab.has_text(role(:dialog), topic)
   }
 

@@ -2,7 +2,7 @@ import test_tabs { BrowserTab, TestColor, css, wait }
 import ./helpers {
   dipper_spots, expect_dipper_intact, gauges, has_spot_at, is_middle_white, marker_at, mirror_at,
   expect_no_sway, put_finger, slide_finger, sway, open_dipper, open_page, point_at_mirror, segment,
-  status, tap_mirror, try_experiment, use_tool,
+  status, switch_motors_off, tap_mirror, tilt, try_experiment, use_tool,
 }
 import ./layout { corners }
 
@@ -407,4 +407,74 @@ test "changing to Cover takes every finger off the frame, and leaves one on its 
   tab.finger_up(finger: 3)
   expect_no_sway(tab)
   expect has_spot_at(tab, 4.5, 0.0)
+}
+
+test "Undo in the middle of a drag lets go, and that finger then changes nothing" {
+  set_time_limit(120s)
+  tab = open_page()
+  switch_motors_off(tab)
+  tab.click("Flick")
+  put_finger(tab, 1, 0.0, -1.0)
+  for y in [-0.5, 0.0] { slide_finger(tab, 1, 0.0, y) }
+  wait(6s)
+  expect has_spot_at(tab, 0.0, 4.5)
+  tab.press("u")
+  wait(200ms)
+  expect gauges(tab) == ["100%", "0 nm", "18 of 18", "0 of 18"]
+
+  slide_finger(tab, 1, 1.0, 0.5)
+  wait(1s)
+  tab.finger_up()
+  wait(1s)
+  expect gauges(tab) == ["100%", "0 nm", "18 of 18", "0 of 18"]
+  tab.press("u")
+  expect gauges(tab)[3] == "18 of 18"
+}
+
+test "each drag is one action, by a finger or by keys, even while another is under way" {
+  set_time_limit(120s)
+  tab = open_page()
+  switch_motors_off(tab)
+  tab.click("Tune")
+  put_finger(tab, 1, 0.0, -1.0)
+  for x in [0.5, 1.0] { slide_finger(tab, 1, x, -1.0) }
+  wait(1s)
+  half_slipped = tilt(tab)
+  put_finger(tab, 2, 0.0, 1.0)
+  for x in [-0.5, -1.0] { slide_finger(tab, 2, x, 1.0) }
+  wait(1s)
+  drag_by_keys(tab, "B3", "down", 10)
+  wait(1s)
+  tab.key_up("shift")
+
+  in_line: List<Text> = ["0 sideways", "0 up or down"]
+  for label in ["B3", "A4"] {
+    tab.press_in(segment(label), "enter")
+    expect tilt(tab) != in_line
+    tab.press("u")
+    wait(500ms)
+    expect tilt(tab) == in_line
+  }
+
+  // A1 was being held when A4's drag began, and has been let go where its mount was then.
+  tab.press_in(segment("A1"), "enter")
+  expect tilt(tab) == half_slipped and half_slipped != in_line
+  tab.press("u")
+  wait(200ms)
+  expect gauges(tab) == ["100%", "0 nm", "18 of 18", "0 of 18"]
+}
+
+test "a tap on the frame is one action, and with none left, U doesn't even end a press" {
+  tab = open_page()
+  tap_mirror(tab, 0.0, 0.0)
+  tab.press("u")
+  expect not is_disturbed(tab) and not tab.is_disabled("Undo")
+  tab.press("u")
+  expect tab.is_disabled("Undo")
+
+  tab.click("Cover")
+  put_finger(tab, 1, 0.0, 1.0)
+  tab.press("u")
+  tab.finger_up()
+  expect tab.name_of(segment("A4")) == "Segment A4, covered"
 }
