@@ -69,8 +69,6 @@ pub fn Mirror.seats(self) -> List<Pose> {
   @segments.map(segment => segment.seat)
 }
 
-pub fn Mirror.has_motor_on(self) -> Bool { @segments.any(segment => segment.is_motor_on) }
-
 pub fn Mirror.at_rest(self) -> Mirror {
   Mirror { segments: @segments.map(segment => segment.at_rest()) }
 }
