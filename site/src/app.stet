@@ -1,5 +1,6 @@
 import runs
 import site
+import extra/undo { History }
 import widgets/shortcuts
 import ./challenge { Challenge }
 import ./challenge_view { Offer, Progress }
@@ -11,6 +12,7 @@ import ./knocks
 import ./masthead { Masthead }
 import ./mirror { Mirror }
 import ./mirror_view { MirrorView, SegmentButton }
+import ./past { Past }
 import ./segment { Segment }
 import ./sky_view { SkyView }
 import ./telescope
@@ -81,6 +83,34 @@ claim never uses telescope.switch_all_motors except [AllAtOnce, SwitchOn]
 claim never uses telescope.toggle_cover except [touch.tap]
 claim never uses telescope.cover_all except [AllAtOnce]
 claim never uses telescope.uncover_all except [AllAtOnce]
+
+// Nothing is undone unless the player asks, and nothing is redone.
+claim never uses History.undo except [Past.take_back]
+claim never uses History.redo
+claim never uses History.clear
+claim never uses Past.take_back except [telescope.undo]
+claim never uses Segment.at_rest except [Mirror.at_rest]
+claim never uses Mirror.at_rest except [Past.take_back]
+claim never uses Challenge.after_motors except [Past.take_back]
+claim never uses telescope.undo except [UndoButton, commands.press]
+
+// Only an action adds a step to undo.
+claim never uses Past.record except [telescope.remember, telescope.nudge]
+
+claim never uses telescope.remember except [
+  telescope.flick,
+  telescope.shake,
+  telescope.toggle_cover,
+  telescope.toggle_motor,
+  telescope.cover_all,
+  telescope.uncover_all,
+  telescope.switch_all_motors,
+  telescope.set_up,
+  telescope.start_over,
+  telescope.begin,
+  touch.move,
+  touch.steer,
+]
 
 // Nothing else may act as the player's hand.
 claim never uses touch.tap except [touch.lift, SegmentButton]

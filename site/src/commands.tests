@@ -71,3 +71,18 @@ test "keys nudge the chosen segment with Tune alone, and go on while they're hel
   tab.press_in(segment("A4"), "shift+left")
   expect tilt(tab) == ["950 right", "50 up"]
 }
+
+test "no key but U and Ctrl+Z undoes anything, and those don't while the explanation is open" {
+  tab = open_page()
+  tab.click("Cover")
+  tab.click(segment("B4"))
+
+  // R and S are left out, so that the cover stays the last action.
+  for letter in "abcdefghijklmnopqtvwxyz".chars { tab.press("{letter}") }
+  for key in ["ctrl+shift+z", "ctrl+y", "alt+z", "alt+u", "backspace", "escape"] { tab.press(key) }
+  tab.click("How it works")
+  for key in ["u", "ctrl+z", "escape"] { tab.press(key) }
+  expect gauges(tab)[2] == "17 of 18"
+  tab.press("u")
+  expect gauges(tab)[2] == "18 of 18"
+}

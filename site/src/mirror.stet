@@ -44,6 +44,16 @@ pub spec fn is_nudged(before: Mirror, after: Mirror, place: Place, step: Pose) -
   }
 }
 
+// Each mount and switch is just as it was, and each hexagon is let go, and lies still on its mount.
+pub spec fn is_put_back(before: Mirror, after: Mirror) -> Bool {
+  every place: Place {
+    (was, now) = (before.at(place), after.at(place))
+    identical((now.seat, now.is_motor_on), (was.seat, was.is_motor_on))
+      and identical((now.pose, now.speed), (was.seat, Pose {}))
+      and now.hand is none
+  }
+}
+
 pub fn Mirror.new() -> Mirror {
   Mirror { segments: List.filled_by(segment_count, i => Segment(Place.all[i])) }
 }
@@ -70,6 +80,8 @@ pub fn Mirror.seats(self) -> List<Pose> {
 }
 
 pub fn Mirror.at_rest(self) -> Mirror {
+  claim is_put_back(self, result)
+
   Mirror { segments: @segments.map(segment => segment.at_rest()) }
 }
 

@@ -2,12 +2,20 @@
 import extra/undo { History }
 import ./challenge { Challenge }
 import ./layout { Place }
-import ./mirror { Mirror }
+import ./mirror { Mirror, is_put_back }
 
 const most_steps = 100
 
 // All that an action can change, and that Undo puts back.
 pub data Snapshot { mirror: Mirror, covered: Set<Place>, first_light: Challenge? }
+
+pub fn Snapshot.of(
+  take mirror: Mirror,
+  take covered: Set<Place>,
+  take first_light: Challenge?,
+) -> Snapshot {
+  Snapshot { mirror, covered, first_light }
+}
 
 // `was_aided` is the past's `is_aided`, when this was recorded.
 data Step { before: Snapshot, was_aided: Bool }
@@ -17,18 +25,40 @@ pub type Past {
   // Whether a motor has been on since the last of these steps, in something that was then undone.
   pub readonly is_aided: Bool = false,
 }
+  claim @steps.max_steps == 100
 
-pub fn Past.new() -> Past { Past {} }
+pub fn Past.new() -> Past {
+  claim result.last() is none
 
-pub fn Past.can_undo(self) -> Bool { @steps.can_undo() }
+  Past {}
+}
+
+pub fn Past.can_undo(self) -> Bool {
+  claim result == (@last() is not none)
+
+  @steps.can_undo()
+}
 
 pub fn Past.record(edit self, take before: Snapshot) {
+  claim identical(@last(), some(before))
+
   @steps.record(Step { before, was_aided: @is_aided })
   @is_aided = false
 }
 
 // Forgets the last action, and returns what's to take the place of `now`.
 pub fn Past.take_back(edit self, now: Snapshot) -> Snapshot? {
+  claim (result is none) == ((old self).last() is none)
+  claim if result is none { identical(self, old self) }
+  claim if (old self).last() is some(before) and result is some(after) {
+    is_restored(before, after, old @is_aided or has_motor_on(now))
+  }
+
+  // Once a motor has been on, neither this Undo nor the next brings back a challenge in play.
+  claim if result is some(after) and (old @is_aided or has_motor_on(now)) {
+    after.first_light?.outcome != :playing and @is_aided
+  }
+
   var step = Step { before: now, was_aided: false }
   if not @steps.undo(edit step) { return none }
 
@@ -41,4 +71,55 @@ pub fn Past.take_back(edit self, now: Snapshot) -> Snapshot? {
     covered,
     first_light: if is_aided { first_light.map(it => it.after_motors()) } else { first_light },
   }
+}
+
+pub spec fn has_motor_on(snapshot: Snapshot) -> Bool {
+  any place: Place { snapshot.mirror.at(place).is_motor_on }
+}
+
+// There's just one more step, which leads back to `before`.
+pub spec fn is_recorded(was: Past, now: Past, before: Snapshot) -> Bool {
+  identical(now, was.with_step(before))
+}
+
+pub spec fn is_recorded_if(is_action: Bool, was: Past, now: Past, before: Snapshot) -> Bool {
+  if is_action { is_recorded(was, now, before) } else { identical(now, was) }
+}
+
+// All of it is as it was, except that a challenge in play is over if it has had a motor's help.
+pub spec fn is_restored(before: Snapshot, after: Snapshot, is_aided: Bool) -> Bool {
+  is_challenge_back = if is_aided and before.first_light?.outcome == :playing {
+    after.first_light?.outcome == :taken_over
+  } else {
+    identical(after.first_light, before.first_light)
+  }
+
+  is_put_back(before.mirror, after.mirror)
+    and identical(after.covered, before.covered)
+    and is_challenge_back
+}
+
+// An action that's undone leaves the one before it to be undone next, and hides no motor's help.
+pub proof fn undo_goes_further_back(past: Past, before: Snapshot, now: Snapshot) {
+  spec after = past.with_step(before).without_step(now)
+  claim identical(after.last(), past.last())
+  claim after.is_aided == (past.is_aided or has_motor_on(now))
+}
+
+// These three let a claim speak of the steps, which extra/undo keeps to itself.
+pub fn Past.last(self) -> Snapshot? {
+  var steps = copy @steps
+  blank = Snapshot { mirror: Mirror(), covered: Set(), first_light: none }
+  var step = Step { before: blank, was_aided: false }
+  if steps.undo(edit step) { step.before } else { none }
+}
+
+fn Past.with_step(take self, before: Snapshot) -> Past {
+  @record(before)
+  self
+}
+
+pub fn Past.without_step(take self, now: Snapshot) -> Past {
+  _ = @take_back(now)
+  self
 }

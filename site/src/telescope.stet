@@ -8,7 +8,7 @@ import ./frame { Frame }
 import ./knocks
 import ./layout { Place }
 import ./mirror { Mirror, is_nudged, is_unmoved }
-import ./past { Past, Snapshot }
+import ./past { Past, Snapshot, has_motor_on, is_recorded, is_recorded_if, is_restored }
 import ./pose { Pose }
 import ./settings
 import ./ticks { Tick }
@@ -43,6 +43,7 @@ fn first_mirror() -> Mirror { Mirror() }
 // All that happens to a telescope that's left alone. `time` is how many seconds it has had so far.
 pub fn tick(time: F64, seconds: Tick) {
   claim identical(@covered, old @covered)
+  claim identical(@history, old @history)
   claim every place: Place {
     (was, now) = ((old @mirror).at(place), @mirror.at(place))
     now.is_motor_on == was.is_motor_on
@@ -63,6 +64,7 @@ pub fn tick(time: F64, seconds: Tick) {
 // Each tick calls this. So does a nudge or a motor's switch, since another could come before the
 // next tick.
 fn judge() {
+  claim identical(@history, old @history)
   claim identical((@mirror, @covered), (old @mirror, old @covered))
   claim if is_playing(old @first_light) and any place: Place { @mirror.at(place).is_motor_on } {
     @first_light?.outcome == :taken_over
@@ -77,14 +79,32 @@ fn judge() {
   if edit @first_light is some(attempt) { attempt.judge(@mirror, @covered) }
 }
 
-fn snapshot() -> Snapshot {
-  Snapshot { mirror: @mirror, covered: @covered, first_light: @first_light }
-}
+fn snapshot() -> Snapshot { Snapshot.of(@mirror, @covered, @first_light) }
 
 // Each action calls this once, before it changes anything.
-pub fn remember() { @history.record(snapshot()) }
+pub fn remember() {
+  claim is_recorded(old @history, @history, old Snapshot.of(@mirror, @covered, @first_light))
+  claim identical((@mirror, @covered, @first_light), old (@mirror, @covered, @first_light))
+
+  @history.record(snapshot())
+}
 
 pub fn undo() {
+  claim identical(
+    @history,
+    (old @history).without_step(old Snapshot.of(@mirror, @covered, @first_light)),
+  )
+  claim if (old @history).last() is some(before) {
+    is_restored(
+      before,
+      Snapshot.of(@mirror, @covered, @first_light),
+      old @history.is_aided or has_motor_on(old Snapshot.of(@mirror, @covered, @first_light)),
+    )
+  } else {
+    identical((@mirror, @covered, @first_light), old (@mirror, @covered, @first_light))
+      and touch.cancel_all never called
+  }
+
   before = @history.take_back(snapshot()) else return
   touch.cancel_all()
   @mirror = before.mirror
@@ -94,12 +114,15 @@ pub fn undo() {
 }
 
 pub fn count_move() {
+  claim identical(@history, old @history)
   claim identical((@mirror, @covered), (old @mirror, old @covered))
 
   if edit @first_light is some(attempt) { attempt.count_move() }
 }
 
 pub fn shake() {
+  claim remember.calls.size == 1
+  claim before shove(_) { remember returned _ }
   claim never uses Mirror.at
   claim never uses Mirror.poses
 
@@ -110,12 +133,14 @@ pub fn shake() {
 
 pub fn shove(push: Vector) {
   claim identical(@covered, old @covered)
+  claim identical(@history, old @history)
 
   @frame.shove(push)
   knocks.shake(edit @mirror, push, edit @rng)
 }
 
 pub fn hold(place: Place, tilt: Vector?) {
+  claim identical(@history, old @history)
   claim is_unmoved(old @mirror, @mirror) and identical(@covered, old @covered)
 
   @mirror.hold(place, tilt)
@@ -123,6 +148,7 @@ pub fn hold(place: Place, tilt: Vector?) {
 
 // `offset` is where the segment was hit, from its center. A hit near the center can go any way.
 pub fn flick(place: Place, offset: Vector) {
+  claim is_recorded(old @history, @history, old Snapshot.of(@mirror, @covered, @first_light))
   claim identical(@covered, old @covered)
   claim never uses Mirror.at
   claim never uses Mirror.poses
@@ -138,6 +164,9 @@ pub fn flick(place: Place, offset: Vector) {
 }
 
 pub fn nudge(place: Place, step: Pose) {
+  spec is_action = (old @mirror).at(place).can_take(step)
+  spec start = old Snapshot.of(@mirror, @covered, @first_light)
+  claim is_recorded_if(is_action, old @history, @history, start)
   claim is_nudged(old @mirror, @mirror, place, step) and identical(@covered, old @covered)
 
   before = snapshot()
@@ -150,6 +179,7 @@ pub fn nudge(place: Place, step: Pose) {
 }
 
 pub fn toggle_cover(place: Place) {
+  claim is_recorded(old @history, @history, old Snapshot.of(@mirror, @covered, @first_light))
   claim identical(@mirror, old @mirror)
   claim every other: Place {
     @covered.has(other) == ((old @covered).has(other) != (other == place))
@@ -168,6 +198,7 @@ pub fn toggle_cover(place: Place) {
 }
 
 pub fn toggle_motor(place: Place) {
+  claim is_recorded(old @history, @history, old Snapshot.of(@mirror, @covered, @first_light))
   claim is_unmoved(old @mirror, @mirror) and identical(@covered, old @covered)
   claim every other: Place {
     @mirror.at(other).is_motor_on == ((old @mirror).at(other).is_motor_on != (other == place))
@@ -183,14 +214,23 @@ pub fn toggle_motor(place: Place) {
 }
 
 pub fn cover_all() {
+  spec is_action = any place: Place { not (old @covered).has(place) }
+  spec start = old Snapshot.of(@mirror, @covered, @first_light)
+  claim is_recorded_if(is_action, old @history, @history, start)
   claim identical(@mirror, old @mirror)
   claim every place: Place { @covered.has(place) }
 
   if Place.all.any(place => not @covered.has(place)) { remember() }
+
+  // This spares the prover a long search.
+  prove is_recorded_if(is_action, old @history, @history, start)
   @covered = Set.of(Place.all)
 }
 
 pub fn uncover_all() {
+  spec is_action = any place: Place { (old @covered).has(place) }
+  spec start = old Snapshot.of(@mirror, @covered, @first_light)
+  claim is_recorded_if(is_action, old @history, @history, start)
   claim identical(@mirror, old @mirror)
   claim every place: Place { not @covered.has(place) }
 
@@ -199,6 +239,9 @@ pub fn uncover_all() {
 }
 
 pub fn switch_all_motors(is_on: Bool) {
+  spec is_action = any place: Place { (old @mirror).at(place).is_motor_on != is_on }
+  spec start = old Snapshot.of(@mirror, @covered, @first_light)
+  claim is_recorded_if(is_action, old @history, @history, start)
   claim is_unmoved(old @mirror, @mirror) and identical(@covered, old @covered)
   claim every place: Place { @mirror.at(place).is_motor_on == is_on }
   claim if is_playing(old @first_light) and is_on { @first_light?.outcome == :taken_over }
@@ -217,6 +260,7 @@ fn switch_each_motor(edit target: Mirror, is_on: Bool) {
 }
 
 pub fn set_up(experiment: Experiment) {
+  claim is_recorded(old @history, @history, old Snapshot.of(@mirror, @covered, @first_light))
   claim @first_light is none
 
   remember()
@@ -228,6 +272,7 @@ pub fn set_up(experiment: Experiment) {
 }
 
 pub fn start_over() {
+  claim is_recorded(old @history, @history, old Snapshot.of(@mirror, @covered, @first_light))
   claim @first_light is none
 
   remember()
@@ -245,6 +290,7 @@ pub fn try_again() {
 }
 
 fn begin(attempt: Challenge) {
+  claim is_recorded(old @history, @history, old Snapshot.of(@mirror, @covered, @first_light))
   claim every place: Place {
     not @mirror.at(place).is_motor_on and not @covered.has(place)
   }

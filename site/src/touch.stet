@@ -5,6 +5,7 @@ import ./frame { Frame }
 import ./layout { Place }
 import ./mirror { Mirror, is_unmoved }
 import ./outline
+import ./past { Snapshot, is_recorded, is_recorded_if }
 import ./segment { travel }
 import ./telescope
 import ./tuner
@@ -152,6 +153,12 @@ fn is_taken(place: Place, pointer: Int) -> Bool {
 pub fn steer(place: Place, direction: Vector) {
   claim is_unmoved(old telescope.mirror, telescope.mirror)
 
+  // Only the first step of a drag is an action.
+  spec begins = (old telescope.mirror).at(place).hand is none
+    and not (old @hands.grips).any((other, grip) => other != keyboard and grip.place == place)
+  spec start = old Snapshot.of(telescope.mirror, telescope.covered, telescope.first_light)
+  claim is_recorded_if(begins, old telescope.history, telescope.history, start)
+
   if is_taken(place, keyboard) { return }
   if telescope.mirror.at(place).hand is none { begin_drag(place) }
   from = telescope.mirror.at(place).hand else telescope.mirror.at(place).pose.tilt
@@ -175,6 +182,14 @@ pub fn move(pointer: Int, point: Vector) {
 
   // A pointer that holds nothing can't pick anything up on its way.
   claim @hands.grips.has(pointer) == (old @hands.grips).has(pointer)
+
+  // A whole drag is one action, from the move that begins it.
+  spec begins = (old @hands.grips).get(pointer) is some(held)
+    and not held.is_drag
+    and not ((point - held.start).length() <= tap_slack)
+  spec start = old Snapshot.of(telescope.mirror, telescope.covered, telescope.first_light)
+  claim is_recorded_if(begins, old telescope.history, telescope.history, start)
+  claim if begins { @hands.grips.get(pointer)?.is_drag == true }
 
   var grip = @hands.grips.get(pointer) else return
   if not grip.is_drag {
@@ -200,6 +215,8 @@ pub fn move(pointer: Int, point: Vector) {
 }
 
 fn begin_drag(place: Place) {
+  spec start = old Snapshot.of(telescope.mirror, telescope.covered, telescope.first_light)
+  claim is_recorded(old telescope.history, telescope.history, start)
   claim identical(telescope.mirror, old telescope.mirror)
 
   telescope.remember()
@@ -229,6 +246,7 @@ pub fn lift(pointer: Int) {
 
 // Lets go without tapping.
 pub fn cancel(pointer: Int) {
+  claim identical(telescope.history, old telescope.history)
   claim is_unmoved(old telescope.mirror, telescope.mirror)
   claim @hands.tool == old @hands.tool
   claim if (old @hands.grips).get(pointer) is some(held) and held.place is some(released) {
@@ -240,7 +258,13 @@ pub fn cancel(pointer: Int) {
 }
 
 pub fn cancel_all() {
-  for pointer in @hands.grips.keys() { cancel(pointer) }
+  claim identical(telescope.history, old telescope.history) and @hands.tool == old @hands.tool
+
+  for pointer in @hands.grips.keys() {
+    invariant identical(telescope.history, old telescope.history) and @hands.tool == old @hands.tool
+
+    cancel(pointer)
+  }
 }
 
 // A button that's let go in another window may never be reported.
