@@ -1,7 +1,8 @@
 import test_tabs { BrowserTab, css, wait }
 import ./helpers {
   chosen, edges, gauges, marker_at, mirror_at, nudge, open_on_device, open_page, point_at_mirror,
-  put_finger, segment, slide_finger, start_challenge, tilt, try_experiment, use_tool,
+  put_finger, segment, slide_finger, start_challenge, switch_motors_off, tilt, try_experiment,
+  use_tool,
 }
 import ./layout { Place }
 
@@ -352,28 +353,72 @@ test "Undo takes back a win, and brings one back" {
     tab.click("Undo")
     expect heading(tab) == "First light!" and advice(tab) == result
   }
+
+  // Motors that came on after the win don't stop it from being played again.
+  for button in ["Motor", "All on"] { tab.click(button) }
+  wait(3s)
+  tab.click("Undo")
+  expect heading(tab) == "First light!" and advice(tab) == result
+  tab.click("Undo")
+  expect heading(tab) == "Phase" and moves(tab) == "{player.moves - 1} moves"
+  for button in ["Tune", winning_nudge] { tab.click(button) }
+  expect advice(tab) == result
 }
 
-test "once a motor has been on, Undo puts the mirror back, but no Undo reopens the challenge" {
-  set_time_limit(120s)
-  slip = each(["Motor", "All on"], ["Motor", segment("C2")], ["Tune", "Start over"])
+test "Undo takes back a slip that switched motors on, and the game can still be won" {
+  set_time_limit(300s)
   tab = open_page()
-  start_challenge(tab, 18)
-  first = edges(tab)
-  nudge(tab, "Raise")
-  second = edges(tab)
-  for button in slip { tab.click(button) }
-  wait(1s)
-  tab.click("Tune")
-  for readings in [second, first] {
-    tab.click("Undo")
-    expect edges(tab) == readings and gauges(tab)[3] == "0 of 18"
-    expect heading(tab) == "The motors took over."
+  var player = Player { tab }
+  start_challenge(tab, 3)
+  for label in to_stack(tab) { player.stack(label) }
+  tab.click(segment("A1"))
+  noted = standing(tab)
+  expect noted[..2] == ["Phase", "{player.moves} moves"]
+
+  slips: List<List<Text>> = [
+    ["Start over"],
+    ["Motor", "All on"],
+    ["Motor", segment("A1")],
+    [css(".experiments button", showing: "Two mirrors")],
+    [css(".experiments button", showing: "The Big Dipper")],
+  ]
+
+  for slip in slips {
+    for button in slip { tab.click(button) }
+    wait(10s)
+    expect heading(tab) != "Phase" and gauges(tab)[3] != "0 of 18"
+    for button in ["Undo", "Tune"] { tab.click(button) }
+    wait(200ms)
+    expect standing(tab) == noted and gauges(tab)[3] == "0 of 18"
   }
 
-  // A new attempt has had no help.
-  for button in ["Try again", "Raise", "Undo"] { tab.click(button) }
-  expect heading(tab) == "Stack" and moves(tab) == "0 moves"
+  player.win()
+}
+
+test "once the motors have taken over, only undoing their switch reopens the challenge" {
+  set_time_limit(120s)
+  tab = open_page()
+  start_challenge(tab, 3)
+  wait(12s)
+  nudge(tab, "Raise")
+  noted = standing(tab)
+  tab.click("Switch on")
+  wait(20s)
+  switch_motors_off(tab)
+  expect heading(tab) == "The motors took over."
+  tab.click("Tune")
+  nudge(tab, "Raise")
+  expect heading(tab) == "The motors took over."
+
+  for motors in ["0 of 18", "18 of 18"] {
+    tab.click("Undo")
+    wait(200ms)
+    expect heading(tab) == "The motors took over." and gauges(tab)[3] == motors
+  }
+
+  tab.click("Undo")
+  expect advice(tab).starts_with("3 spots to stack.") and moves(tab) == "1 move"
+  expect standing(tab) == noted and gauges(tab)[3] == "0 of 18"
 }
 
 const sizes_to_fit = [(320, 640), (390, 844), (1366, 800)]
