@@ -51,12 +51,7 @@ pub fn Past.take_back(edit self, now: Snapshot) -> Snapshot? {
   claim (result is none) == ((old self).last() is none)
   claim if result is none { identical(self, old self) }
   claim if (old self).last() is some(before) and result is some(after) {
-    is_restored(before, after, old @is_aided or has_motor_on(now))
-  }
-
-  // Once a motor has been on, neither this Undo nor the next brings back a challenge in play.
-  claim if result is some(after) and (old @is_aided or has_motor_on(now)) {
-    after.first_light?.outcome != :playing and @is_aided
+    is_restored(before, after)
   }
 
   var step = Step { before: now, was_aided: false }
@@ -86,17 +81,11 @@ pub spec fn is_recorded_if(is_action: Bool, was: Past, now: Past, before: Snapsh
   if is_action { is_recorded(was, now, before) } else { identical(now, was) }
 }
 
-// All of it is as it was, except that a challenge in play is over if it has had a motor's help.
-pub spec fn is_restored(before: Snapshot, after: Snapshot, is_aided: Bool) -> Bool {
-  is_challenge_back = if is_aided and before.first_light?.outcome == :playing {
-    after.first_light?.outcome == :taken_over
-  } else {
-    identical(after.first_light, before.first_light)
-  }
-
+// The challenge and the mounts come back together, so it keeps none of a motor's later work.
+pub spec fn is_restored(before: Snapshot, after: Snapshot) -> Bool {
   is_put_back(before.mirror, after.mirror)
     and identical(after.covered, before.covered)
-    and is_challenge_back
+    and identical(after.first_light, before.first_light)
 }
 
 // An action that's undone leaves the one before it to be undone next, and hides no motor's help.

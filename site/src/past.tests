@@ -50,49 +50,58 @@ test "a win comes back as a win, though a motor has been on since" {
   expect outcome(past.take_back(Snapshot { ..won, mirror: Mirror() })) == :won
 }
 
-type Choice = start | nudge | switch(Bool) | start_over | undo
+type Action = start | nudge | switch(Bool) | cover | start_over
+type Choice = act(Action) | undo
 
-// The model numbers each scramble, and keeps a set of those that a motor has been on since.
-test "a challenge comes back in play exactly if no motor has been on since its scramble" (
-  choices: List<Choice>,
-) {
-  fresh = Snapshot { mirror: Mirror(), covered: Set(), first_light: none }
-  var past = Past(), now = fresh
-  var started = 0, current: Int? = none, earlier = List<Int?>(), aided = Set<Int>()
+fn fresh() -> Snapshot {
+  Snapshot { mirror: Mirror(), covered: Set(), first_light: none }
+}
+
+// A tick follows each action, so any motor that's on gets some work done. Two nudges win.
+fn act(edit now: Snapshot, action: Action) {
+  match action {
+    :start => now = scrambled(0.25)
+    :nudge => {
+      for place in Place.all { _ = now.mirror.nudge(place, Pose { piston: -0.04 }) }
+      if edit now.first_light is some(attempt) { attempt.count_move() }
+    }
+    :switch(is_on) => now.mirror.switch_motor(:a1, is_on)
+    :cover => now.covered.add(:c6)
+    :start_over => now = fresh()
+  }
+
+  // Undo stills any swing, so the model mustn't carry one on.
+  now.mirror = now.mirror.at_rest()
+  now.mirror.tick(List.filled(Place.all.size, Pose {}), ticks.longest_tick)
+  if edit now.first_light is some(attempt) { attempt.judge(now.mirror, now.covered) }
+}
+
+fn mounts_and_switches(snapshot: Snapshot) -> List<(Pose, Bool)> {
+  Place.all.map(place => (snapshot.mirror.at(place).seat, snapshot.mirror.at(place).is_motor_on))
+}
+
+// The model has no Undo. It plays the actions that still stand, from a fresh page.
+test "it's as if the actions that were undone had never been made" (choices: List<Choice>) {
+  var past = Past(), now = fresh(), standing = List<Action>()
   for choice in choices[..min(choices.size, 100)] {
-    if choice != :undo {
+    if choice is :act(action) {
       past.record(now)
-      earlier.push(current)
+      standing.push(action)
+      act(edit now, action)
+      continue
     }
 
-    match choice {
-      :start => {
-        now = scrambled(1.0)
-        started += 1
-        current = started
-      }
-      :nudge => _ = now.mirror.nudge(:a1, Pose { piston: 0.05 })
-      :switch(is_on) => now.mirror.switch_motor(:b3, is_on)
-      :start_over => {
-        now = fresh
-        current = none
-      }
-      :undo => {
-        expect past.can_undo() == not earlier.is_empty()
-        now = past.take_back(now) else continue
-        current = earlier.pop() else panic("the model has nothing to undo")
-      }
-    }
+    expect past.can_undo() == (standing.pop() is not none)
+    now = past.take_back(now) else continue
+    var replayed = fresh()
+    for action in standing { act(edit replayed, action) }
+    expect now.first_light == replayed.first_light and now.covered == replayed.covered
+    expect mounts_and_switches(now) == mounts_and_switches(replayed)
 
-    if choice is :switch(_) and edit now.first_light is some(attempt) {
-      attempt.judge(now.mirror, now.covered)
+    // Whatever was undone, it's in play only if no switch that stands has let a motor help.
+    if outcome(now) == :playing {
+      scramble = standing.find_last_where(action => action == :start) else panic("none began")
+      expect not standing[scramble..].has(:switch(true))
     }
-
-    if Place.all.any(place => now.mirror.at(place).is_motor_on) {
-      for number in 1..=started { aided.add(number) }
-    }
-
-    expect outcome(now)
-      == current.map(number => if aided.has(number) { Outcome.taken_over } else { Outcome.playing })
   }
 }

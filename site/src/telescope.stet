@@ -8,7 +8,7 @@ import ./frame { Frame }
 import ./knocks
 import ./layout { Place }
 import ./mirror { Mirror, is_nudged, is_unmoved }
-import ./past { Past, Snapshot, has_motor_on, is_recorded, is_recorded_if, is_restored }
+import ./past { Past, Snapshot, is_recorded, is_recorded_if, is_restored }
 import ./pose { Pose }
 import ./settings
 import ./ticks { Tick }
@@ -95,11 +95,7 @@ pub fn undo() {
     (old @history).without_step(old Snapshot.of(@mirror, @covered, @first_light)),
   )
   claim if (old @history).last() is some(before) {
-    is_restored(
-      before,
-      Snapshot.of(@mirror, @covered, @first_light),
-      old @history.is_aided or has_motor_on(old Snapshot.of(@mirror, @covered, @first_light)),
-    )
+    is_restored(before, Snapshot.of(@mirror, @covered, @first_light))
   } else {
     identical((@mirror, @covered, @first_light), old (@mirror, @covered, @first_light))
       and touch.cancel_all never called
