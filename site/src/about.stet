@@ -39,13 +39,13 @@ pub view About(on.close) {
       "outward from the hub. You win when the mirror, at rest, would have a Sharpness of at least "
       "90% and a Largest step of at most 200 nm, with nothing covered or held. A segment that’s "
       "1,000 nm out looks nearly right, so trust its edges. Each drag or nudge is a move, and "
-      "switching on any motor ends the attempt."
+      "switching on any motor ends the attempt unwon. Switching it off again doesn’t reopen it."
     </p>
     <p>
       <strong>"Undo. "</strong>
       "Undo, U or Ctrl+Z takes back your last action, as far as the last 100. Every mount, cover and "
-      "switch goes back to how it was just before, and so does First light, with its moves. But it "
-      "can’t be won once a motor has been on, and Start over switches them all on. There’s no redo."
+      "switch goes back to how it was just before, and so does First light, with its moves, even if "
+      "a motor has been on since, because Undo takes back the motors’ work too. There’s no redo."
     </p>
     <p>
       <strong>"What’s real. "</strong>

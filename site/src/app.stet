@@ -91,7 +91,6 @@ claim never uses History.clear
 claim never uses Past.take_back except [telescope.undo]
 claim never uses Segment.at_rest except [Mirror.at_rest]
 claim never uses Mirror.at_rest except [Past.take_back]
-claim never uses Challenge.after_motors except [Past.take_back]
 claim never uses telescope.undo except [UndoButton, commands.press]
 
 // Only an action adds a step to undo.

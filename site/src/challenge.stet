@@ -88,11 +88,6 @@ pub fn Challenge.judge(edit self, mirror: Mirror, covered: Set<Place>) {
   }
 }
 
-// What's left of it once a motor has been on. A result that it already had stands.
-pub fn Challenge.after_motors(self) -> Challenge {
-  if @outcome == :playing { Challenge { ..self, outcome: :taken_over } } else { self }
-}
-
 // The figures are spelled out, so that a slip in a constant can't change this too.
 pub spec fn is_first_light(mirror: Mirror, covered: Set<Place>) -> Bool {
   is_unaided = every place: Place {

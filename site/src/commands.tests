@@ -42,6 +42,10 @@ test "the explanation opens and closes, and keys don't reach the mirror behind i
     expect tab.has_text(role(:dialog), topic)
   }
 
+  for rule in ["Switching it off again doesn’t reopen it.", "even if a motor has been on since"] {
+    expect tab.has_text(role(:dialog), rule)
+  }
+
   tab.press("s")
   tab.press("escape")
   wait(1s)

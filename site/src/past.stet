@@ -17,14 +17,7 @@ pub fn Snapshot.of(
   Snapshot { mirror, covered, first_light }
 }
 
-// `was_aided` is the past's `is_aided`, when this was recorded.
-data Step { before: Snapshot, was_aided: Bool }
-
-pub type Past {
-  steps: History<Step> = History.new(max_steps: most_steps),
-  // Whether a motor has been on since the last of these steps, in something that was then undone.
-  pub readonly is_aided: Bool = false,
-}
+pub type Past { steps: History<Snapshot> = History.new(max_steps: most_steps) }
   claim @steps.max_steps == 100
 
 pub fn Past.new() -> Past {
@@ -42,8 +35,7 @@ pub fn Past.can_undo(self) -> Bool {
 pub fn Past.record(edit self, take before: Snapshot) {
   claim identical(@last(), some(before))
 
-  @steps.record(Step { before, was_aided: @is_aided })
-  @is_aided = false
+  @steps.record(before)
 }
 
 // Forgets the last action, and returns what's to take the place of `now`.
@@ -54,22 +46,9 @@ pub fn Past.take_back(edit self, now: Snapshot) -> Snapshot? {
     is_restored(before, after)
   }
 
-  var step = Step { before: now, was_aided: false }
-  if not @steps.undo(edit step) { return none }
-
-  // First light is never won if a motor has been on since the scramble, even one that's undone.
-  is_aided = @is_aided or Place.all.any(place => now.mirror.at(place).is_motor_on)
-  @is_aided = is_aided or step.was_aided
-  Snapshot { mirror, covered, first_light } = step.before
-  Snapshot {
-    mirror: mirror.at_rest(),
-    covered,
-    first_light: if is_aided { first_light.map(it => it.after_motors()) } else { first_light },
-  }
-}
-
-pub spec fn has_motor_on(snapshot: Snapshot) -> Bool {
-  any place: Place { snapshot.mirror.at(place).is_motor_on }
+  var before = now
+  if not @steps.undo(edit before) { return none }
+  Snapshot { ..before, mirror: before.mirror.at_rest() }
 }
 
 // There's just one more step, which leads back to `before`.
@@ -88,19 +67,16 @@ pub spec fn is_restored(before: Snapshot, after: Snapshot) -> Bool {
     and identical(after.first_light, before.first_light)
 }
 
-// An action that's undone leaves the one before it to be undone next, and hides no motor's help.
+// An action that's undone leaves the one before it to be undone next.
 pub proof fn undo_goes_further_back(past: Past, before: Snapshot, now: Snapshot) {
-  spec after = past.with_step(before).without_step(now)
-  claim identical(after.last(), past.last())
-  claim after.is_aided == (past.is_aided or has_motor_on(now))
+  claim identical(past.with_step(before).without_step(now).last(), past.last())
 }
 
 // These three let a claim speak of the steps, which extra/undo keeps to itself.
 pub fn Past.last(self) -> Snapshot? {
   var steps = copy @steps
-  blank = Snapshot { mirror: Mirror(), covered: Set(), first_light: none }
-  var step = Step { before: blank, was_aided: false }
-  if steps.undo(edit step) { step.before } else { none }
+  var before = Snapshot { mirror: Mirror(), covered: Set(), first_light: none }
+  if steps.undo(edit before) { before } else { none }
 }
 
 fn Past.with_step(take self, before: Snapshot) -> Past {
