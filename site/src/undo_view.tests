@@ -1,7 +1,8 @@
 import test_tabs { BrowserTab, css, open_tab, wait }
 import ./helpers {
   chosen, edges, expect_dipper_intact, expect_no_sway, gauges, nudge, open_dipper, open_on_device,
-  open_page, point_at_mirror, segment, switch_motors_off, tilt, try_experiment, use_tool,
+  open_page, point_at_mirror, segment, start_challenge, switch_motors_off, tilt, try_experiment,
+  use_tool,
 }
 
 with test_tabs
@@ -182,5 +183,53 @@ test "Undo takes no row of its own, and is in view with every tool" {
       expect box.y == tab.bounding_box("Names").y and box.y + box.height <= F64(height)
       expect box.x >= 0.0 and box.x + box.width <= F64(width)
     }
+  }
+}
+
+// It goes by the window, so it lands on whatever is there by then.
+fn tap_window(tab: BrowserTab, x: F64, y: F64, has_touch_screen: Bool) {
+  if has_touch_screen {
+    tab.finger_down(css("html"), x, y)
+    tab.finger_up()
+  } else {
+    tab.point_at(css("html"), x, y)
+    tab.pointer_down()
+    tab.pointer_up()
+  }
+}
+
+test "each tap in one place takes back one more action, as a challenge comes and goes" {
+  set_time_limit(240s)
+  (width, height, has_touch_screen) =
+    each((320, 640, true), (390, 844, true), (1366, 800, true), (1366, 800, false))
+  tab = open_on_device(has_touch_screen)
+  tab.resize(width, height)
+  for (tool, pause, is_in_middle) in [
+    ("Flick", 120ms, false),
+    ("Cover", 2s, false),
+    ("Motor", 120ms, true),
+    ("Tune", 120ms, true),
+  ] {
+    for button in ["Still", "Start over"] { tab.click(button) }
+    start_challenge(tab, 3)
+    for button in ["Raise", tool] { tab.click(button) }
+    try_experiment(tab, "Eighteen stars")
+    tab.scroll_by(css("html"), 0, -9999)
+    box = tab.bounding_box("Undo")
+    (x, y) = (box.x + if is_in_middle { box.width / 2.0 } else { 12.0 }, box.y + box.height / 2.0)
+    for _ in 0..2 {
+      tap_window(tab, x, y, has_touch_screen)
+      wait(pause)
+    }
+
+    expect tab.texts(css(".progress p, .moves")).map(text => text.first_bytes(7))
+      == ["3 spots", "0 moves"]
+    expect_no_sway(tab)
+    tap_window(tab, x, y, has_touch_screen)
+    wait(pause)
+    expect tab.count(css(".progress")) == 0 and gauges(tab)[3] == "18 of 18"
+    expect not tab.is_disabled("Undo")
+    tap_window(tab, x, y, has_touch_screen)
+    expect tab.is_disabled("Undo")
   }
 }
