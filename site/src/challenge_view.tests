@@ -479,6 +479,30 @@ test "it still fits with the longest advice and the result, and no nudge button 
   expect tab.bounding_boxes(css(".nudges button")) == buttons
 }
 
+test "a challenge fits with any tool, and changing tools moves neither them nor the stage" {
+  set_time_limit(120s)
+  tab = open_on_device(each(false, true))
+  for (width, height) in sizes_to_fit {
+    tab.resize(width, height)
+    start_challenge(tab, 3)
+    tab.scroll_by(css("html"), 0, -9999)
+
+    // In a wide window, the stage lines up with Tune's readings.
+    fixed =
+      css(".toolbar button:not(.link)" + if width < height { ", .progress button" } else { "" })
+    buttons = tab.bounding_boxes(fixed)
+    for key in ["f", "c", "m"] {
+      tab.press(key)
+      expect tab.bounding_boxes(fixed) == buttons and not tab.overflows_horizontally(css("html"))
+      parts = css(".sky, .sky-options button, .mirror, .progress, .gauge, .toolbar .segmented")
+      for box in tab.bounding_boxes(parts) {
+        expect box.x >= 0.0 and box.x + box.width <= F64(width)
+        expect box.y >= 0.0 and box.y + box.height <= F64(height)
+      }
+    }
+  }
+}
+
 test "choosing Tune brings the star back, if the page was scrolled to reach the tools" {
   tab = open_on_device(true)
   tab.resize(320, 640)

@@ -233,3 +233,32 @@ test "each tap in one place takes back one more action, as a challenge comes and
     expect tab.is_disabled("Undo")
   }
 }
+
+// These have each of the style sheet's layouts, with the views limited by width and by height.
+const windows = [
+  (320, 640), (390, 844), (1366, 800), (360, 900), (412, 732), (576, 640), (768, 1024),
+  (1024, 1366), (844, 390), (1024, 768),
+]
+
+test "no Undo moves its own button, or leaves it over anything, with any tool or window" {
+  set_time_limit(480s)
+  tab = open_on_device(each(false, true))
+  for (width, height) in windows {
+    tab.resize(width, height)
+    for key in ["f", "c", "m", "t"] {
+      // Going back, there's no challenge, one that's over, one in play, and none again.
+      start_challenge(tab, 3)
+      tab.press("m")
+      tab.press_in(segment("A1"), "enter")
+      for next in ["r", key] { tab.press(next) }
+      tab.scroll_by(css("html"), 0, -9999)
+      box = tab.bounding_box("Undo")
+      for challenges in [1, 1, 0] {
+        tab.press("u")
+        expect tab.count(css(".progress")) == challenges
+        parts = tab.bounding_boxes(css("button, .sky, .mirror, .readings, .progress, .gauge"))
+        expect parts.filter(part => part.overlaps(box)) == [box]
+      }
+    }
+  }
+}
