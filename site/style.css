@@ -320,13 +320,16 @@ main {
 
 /* A touch screen's buttons are larger, and these keep them from taking another row. */
 @media (pointer: coarse) {
-  .if-room, main:has(.nudges, .progress) .masthead p { display: none }
+  .if-room { display: none }
+  .masthead hgroup { flex: auto }
+  .masthead p { contain: inline-size; margin-bottom: -0.4rem; font-size: 0.75rem; line-height: 1 }
 }
 
 /* In an upright window the star goes above the mirror, where a hand doesn't hide it. */
 @media (max-width: 36rem), (orientation: portrait) {
   main {
-    --view: max(16rem, (100dvh - 10rem) / 2);
+    --full-view: min(100vw - 1.5rem, 40rem, max(16rem, (100dvh - 10rem) / 2));
+    --view: var(--full-view);
     display: flex;
     flex-direction: column;
     gap: 0.4rem;
@@ -338,7 +341,8 @@ main {
   .masthead hgroup { text-align: center }
   .masthead p { display: none }
 
-  .sky, .mirror { width: min(100%, var(--view)); margin-inline: auto }
+  .sky, .sky-options, .mirror { width: min(100%, var(--view)); margin-inline: auto }
+  .sky-options > :first-child, .sky-options .undo { margin-inline-start: auto }
   .mirror, .toolbar, .gauges, .experiments { order: 1 }
   .options { order: 2; margin-top: 0.75rem }
 
@@ -354,7 +358,7 @@ main {
     --side: clamp(7rem, 28vw, 9rem);
     --view: min(100vw - 1.5rem - var(--side), 30rem, max(11rem, (100dvh - 17.5rem) / 2));
     display: grid;
-    grid-template-columns: 1fr var(--view) auto 1fr;
+    grid-template-columns: 1fr var(--view) calc(var(--side) + 0.5rem) 1fr;
     grid-template-areas: "title title title title" ". sky readings ." ". sky-options sky-options ." ". mirror nudges .";
     gap: 0.3rem 0;
     padding-inline: 0.5rem;
@@ -365,7 +369,7 @@ main {
     .gauges .hint { order: 1 }
 
     .sky { scroll-margin-top: 3rem }
-    .sky-options { gap: 0; flex-wrap: nowrap }
+    .sky-options { width: 100%; gap: 0; flex-wrap: nowrap }
     .sky-options .ghost svg { display: none }
     .nudges, .readings { align-self: center; width: var(--side); margin-inline-start: 0.5rem }
 
@@ -382,9 +386,21 @@ main {
   }
 
   /* Undo goes above the nudges, and the other three stay in the middle under the star. */
-  main:has(.nudges) .sky-options {
-    > :first-child, .undo { margin-inline-start: auto }
-    .undo { width: var(--side) }
+  main:has(.nudges) .undo { width: var(--side) }
+
+  /* Undo can bring a challenge or take one away, and mustn't move from under a finger as it does.
+     So with the other tools, it stays where the full star's corner would be, beside the mirror.
+     The 0.2rem makes up for the two narrower gaps above it. */
+  main:has(.progress):not(:has(.nudges)) .sky-options {
+    position: relative;
+
+    &::after { content: ""; width: var(--side); margin-inline-start: auto }
+
+    .undo {
+      position: absolute;
+      top: calc(var(--full-view) - var(--view) + 0.2rem);
+      inset-inline-end: calc(50% - var(--full-view) / 2);
+    }
   }
 }
 
