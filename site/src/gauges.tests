@@ -1,5 +1,7 @@
 import test_tabs { wait }
-import ./helpers { gauges, open_page, sky_at, status, try_experiment, use_tool }
+import ./helpers {
+  gauges, nudge, open_page, segment, sky_at, status, switch_motors_off, try_experiment, use_tool,
+}
 
 with test_tabs
 
@@ -42,6 +44,23 @@ test "the gauges measure a mirror that's out of step" {
   try_experiment(tab, "Out of step")
   wait(20s)
   expect gauges(tab) == ["6%", "1,889 nm", "18 of 18", "0 of 18"]
+}
+
+test "a step of just 200 nm reads as that, and a Sharpness of 89.6% doesn't read as 90%" {
+  set_time_limit(120s)
+  tab = open_page()
+  switch_motors_off(tab)
+  for button in ["Tune", "Fine"] { tab.click(button) }
+  nudge(tab, "Raise", times: 4)
+  expect gauges(tab)[..2] == ["93%", "200 nm"]
+  nudge(tab, "Lower", times: 2)
+  expect gauges(tab)[..2] == ["98%", "100 nm"]
+  for (label, way) in [("A2", "Raise"), ("A3", "Raise"), ("B4", "Lower"), ("C4", "Lower")] {
+    tab.click(segment(label))
+    nudge(tab, way, times: 2)
+  }
+
+  expect gauges(tab)[..2] == ["89%", "100 nm"]
 }
 
 test "with every motor off, the page never says that the motors are closing the steps" {
