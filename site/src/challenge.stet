@@ -110,6 +110,24 @@ fn meets_goal(seats: [Pose]) -> Bool {
     and share >= sharpness_goal
 }
 
+// What the gauge reads, in percent.
+pub fn shown_sharpness(share: F64) -> Int {
+  claim (result >= 90) == (share >= 0.9)
+  claim (0.89 < share < 0.9 and result == 89) or result == (share * 100.0).round().to_int_clamped()
+
+  (share * 100.0).round().to_int_clamped()
+}
+
+// What the gauge reads, in nanometers.
+pub fn shown_step(step: F64) -> Int {
+  claim if step >= 0.0 { (result <= 200) == (step <= 200.0 + 1e-6) }
+  claim if step >= 0.0 {
+    (200.0 < step < 201.0 and result == 201) or result == step.round().to_int_clamped()
+  }
+
+  step.round().to_int_clamped()
+}
+
 // The stage is Stack while there are any of these, and Phase once there are none.
 pub fn unstacked(mirror: Mirror) -> List<Place> {
   Place.all.filter(

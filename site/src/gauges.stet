@@ -1,5 +1,6 @@
 // The figures under the star.
 import runs
+import ./challenge { shown_sharpness, shown_step }
 import ./layout { Place, segment_count }
 import ./report { Report }
 import ./telescope
@@ -19,10 +20,10 @@ pub view Gauges() {
   <div class="gauges">
     <dl>
       <Gauge name="Sharpness" share={@report.sharpness else 0.0}>
-        if @report.sharpness is some(share) { "{(share * 100.0).to_fixed(0)}%" } else { "–" }
+        if @report.sharpness is some(share) { "{shown_sharpness(share)}%" } else { "–" }
       </Gauge>
       <Gauge name="Largest step" share={@report.largest_step / 3000.0}>
-        "{@report.largest_step.round().to_int_clamped().with_commas()} nm"
+        "{shown_step(@report.largest_step).with_commas()} nm"
       </Gauge>
       <Count name="Beams" count={telescope.beams.size}/>
       <Count name="Motors on" count={@motors_on}/>
