@@ -12,10 +12,11 @@ import ./segment { Knock }
 // How many mounts a challenge may scramble.
 pub const sizes = [3, 6, 18]
 
-pub const sharpness_goal = 0.9
+// This is in percent.
+pub const sharpness_goal = 90
 
 // These are in nanometers. Fine nudges don't add up exactly, so a step may be over by `rounding`.
-pub const step_goal = 200.0
+pub const step_goal = 200
 const rounding = 1e-6
 const stacked_tilt = 80.0
 
@@ -105,27 +106,32 @@ fn is_clear(mirror: Mirror, covered: Set<Place>) -> Bool {
 }
 
 fn meets_goal(seats: [Pose]) -> Bool {
-  largest_step(seats) <= step_goal + rounding
+  is_level_enough(largest_step(seats))
     and sharpness_of(reflect(seats, Set())) is some(share)
-    and share >= sharpness_goal
+    and is_sharp_enough(share)
 }
 
-// What the gauge reads, in percent.
+fn is_sharp_enough(share: F64) -> Bool { share >= F64(sharpness_goal) / 100.0 }
+fn is_level_enough(step: F64) -> Bool { step <= F64(step_goal) + rounding }
+
+// These two are what the gauges read, in percent and in nanometers. Each is the nearest whole
+// number, unless that would show a goal as met when it isn't.
 pub fn shown_sharpness(share: F64) -> Int {
   claim (result >= 90) == (share >= 0.9)
   claim (0.89 < share < 0.9 and result == 89) or result == (share * 100.0).round().to_int_clamped()
 
-  (share * 100.0).round().to_int_clamped()
+  percent = (share * 100.0).round().to_int_clamped()
+  if is_sharp_enough(share) { percent } else { min(percent, sharpness_goal - 1) }
 }
 
-// What the gauge reads, in nanometers.
 pub fn shown_step(step: F64) -> Int {
   claim if step >= 0.0 { (result <= 200) == (step <= 200.0 + 1e-6) }
   claim if step >= 0.0 {
     (200.0 < step < 201.0 and result == 201) or result == step.round().to_int_clamped()
   }
 
-  step.round().to_int_clamped()
+  nanometers = step.round().to_int_clamped()
+  if is_level_enough(step) { nanometers } else { max(nanometers, step_goal + 1) }
 }
 
 // The stage is Stack while there are any of these, and Phase once there are none.

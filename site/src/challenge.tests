@@ -64,6 +64,12 @@ test "small steps don't win without the sharpness" {
   expect outcome_for(seated_at(seats)) == outcome
 }
 
+expect [0.0, 0.8849, 0.8851, 0.896, 0.89999, 0.9, 0.906, 0.996].map(shown_sharpness)
+  == [0, 88, 89, 89, 89, 90, 91, 100]
+
+expect [0.4, 199.4, 199.6, 200.0000000001, 200.01, 200.5, 201.4, 201.6].map(shown_step)
+  == [0, 199, 200, 200, 201, 201, 201, 202]
+
 test "it can be won with a spot still to stack" {
   mirror = with_a1(Pose { tilt: Vector { x: 0.2 } })
   expect unstacked(mirror) == [:a1] and outcome_for(mirror) == :won

@@ -59,8 +59,8 @@ view NextStep() {
     <h2>"Phase"</h2>
     <p>
       "Level each segment with Raise and Lower, working outward from the hub. "
-      "Get Sharpness to at least {(sharpness_goal * 100.0).to_fixed(0)}%, "
-      "and Largest step to at most {step_goal.to_fixed(0)} nm."
+      "Get Sharpness to at least {sharpness_goal}%, "
+      "and Largest step to at most {step_goal} nm."
       if not telescope.covered.is_empty() { " Uncover them all to finish." }
     </p>
   } else {
