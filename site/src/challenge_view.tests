@@ -1,10 +1,11 @@
 import test_tabs { BrowserTab, css, wait }
 import ./helpers {
   chosen, edges, gauges, marker_at, mirror_at, nudge, open_on_device, open_page, point_at_mirror,
-  put_finger, segment, slide_finger, start_challenge, switch_motors_off, tilt, try_experiment,
-  use_tool,
+  put_finger, segment, slide_finger, start_challenge, switch_motors_off, tilt, touch_and_slide,
+  try_experiment, use_tool,
 }
 import ./layout { Place }
+import ./vector { Vector }
 
 with test_tabs
 
@@ -224,6 +225,32 @@ test "only a drag of a hexagon, or a nudge that does something, is a move" {
   at_stop = moves(tab)
   nudge(tab, "Raise")
   expect moves(tab) == at_stop and at_stop != "2 moves"
+}
+
+fn slide_right(tab: BrowserTab, place: Place, pixels: F64) {
+  touch_and_slide(tab, place.center(), Vector { x: pixels })
+  wait(1s)
+  tab.finger_up()
+}
+
+test "on a phone, a tap that slides 9 px is no move, and a slide of 14 px is one" {
+  set_time_limit(120s)
+  (width, height) = each((320, 640), (390, 844))
+  tab = open_on_device(true)
+  tab.resize(width, height)
+  start_challenge(tab, 3)
+  wait(12s)
+  three = to_stack(tab)
+  in_line = Place.all.filter(place => place != :a1 and not three.has(place.label))
+  slide_right(tab, in_line[0], 9.0)
+  expect chosen(tab) == in_line[0].label and tilt(tab) == ["0 sideways", "0 up or down"]
+  expect moves(tab) == "0 moves"
+  tab.click("Cover")
+  slide_right(tab, in_line[0], 9.0)
+  expect tab.name_of(segment(in_line[0].label)).contains("covered") and gauges(tab)[2] == "17 of 18"
+  tab.click("Tune")
+  slide_right(tab, in_line[1], 14.0)
+  expect moves(tab) == "1 move" and tilt(tab)[0].ends_with("right")
 }
 
 test "starting lets go of a hexagon, and it isn't won while one is held" {

@@ -81,6 +81,13 @@ pub fn slide_finger(tab: BrowserTab, finger: Int, x: F64, y: F64) {
   tab.finger_move(css(".mirror"), left, top, finger: finger)
 }
 
+// Puts a finger on a point of the mirror, and slides it by so many pixels.
+pub fn touch_and_slide(tab: BrowserTab, point: Vector, pixels: Vector) {
+  (left, top) = on_mirror(tab, point.x, point.y)
+  tab.finger_down(css(".mirror"), left, top)
+  tab.finger_move(css(".mirror"), left + pixels.x, top + pixels.y)
+}
+
 // How far the picture has swayed with the frame.
 pub fn sway(tab: BrowserTab) -> Vector {
   (still, swayed) = (tab.bounding_box(css(".mirror")), tab.bounding_box(css(".mirror canvas")))
