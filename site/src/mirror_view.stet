@@ -14,10 +14,10 @@ pub view MirrorView() {
     class.can-shake={touch.tool == :flick}
     role="group"
     aria-label="The mirror"
-    on.pointerdown={if event.button == 0 { touch.press(event.id, point_of(event)) }}
+    on.pointerdown={if event.button == 0 { touch.press(event.id, point_of(event), on_screen(event)) }}
     on.pointermove={
       if not event.touch { touch.hover(point_of(event)) }
-      touch.move(event.id, point_of(event))
+      touch.move(event.id, point_of(event), on_screen(event))
     }
     on.pointerleave={touch.hover(none)}
     on.pointerup={touch.lift(event.id)}
@@ -75,6 +75,8 @@ table arrow_of(key: Str) -> Vector? {
 fn point_of(event: PointerEvent) -> Vector {
   Vector { x: event.x / event.width - 0.5, y: event.y / event.height - 0.5 } * span
 }
+
+fn on_screen(event: PointerEvent) -> Vector { Vector { x: event.client_x, y: event.client_y } }
 
 fn paint(canvas: HTMLCanvasElement) {
   // This runs with no player, so it may not act as a hand, though the rest of MirrorView may.

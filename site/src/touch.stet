@@ -1,5 +1,5 @@
-// What a touch on the mirror does. Each finger has a grip of its own, and all points are in widths
-// of a segment from the hub.
+// What a touch on the mirror does. Each finger has a grip of its own. Points are in widths of a
+// segment from the hub, except that one `on_screen` is in pixels from the window's corner.
 import ./chimes
 import ./frame { Frame }
 import ./layout { Place }
@@ -35,6 +35,7 @@ data Grip {
   // This is none for a grip on the frame or the hub.
   place: Place?,
   start: Vector,
+  start_on_screen: Vector = Vector {},
   latest: Vector,
   // The segment's tilt when the drag began.
   first_tilt: Vector = Vector {},
@@ -134,7 +135,7 @@ pub fn tap(place: Place, offset: Vector) {
   }
 }
 
-pub fn press(pointer: Int, point: Vector) {
+pub fn press(pointer: Int, point: Vector, on_screen: Vector) {
   claim is_unmoved(old telescope.mirror, telescope.mirror) and Frame.shove never called
 
   cancel(pointer)
@@ -142,7 +143,7 @@ pub fn press(pointer: Int, point: Vector) {
   place = place_under(point)
   if place is none and @hands.tool != :flick { return }
   if place is some(wanted) and is_taken(wanted, pointer) { return }
-  @hands.grips[pointer] = Grip { place, start: point, latest: point }
+  @hands.grips[pointer] = Grip { place, start: point, start_on_screen: on_screen, latest: point }
 }
 
 fn is_taken(place: Place, pointer: Int) -> Bool {
@@ -173,7 +174,7 @@ pub fn steer(place: Place, direction: Vector) {
   telescope.hold(place, (from + direction * tilt_for_key).limited_to(travel))
 }
 
-pub fn move(pointer: Int, point: Vector) {
+pub fn move(pointer: Int, point: Vector, on_screen: Vector) {
   // Only dragging the frame with Flick knocks anything or sways it. A hand on a segment does its
   // work as time passes.
   claim if old @hands.tool != :flick or not is_on_frame((old @hands.grips).get(pointer)) {
@@ -183,13 +184,23 @@ pub fn move(pointer: Int, point: Vector) {
   // A pointer that holds nothing can't pick anything up on its way.
   claim @hands.grips.has(pointer) == (old @hands.grips).has(pointer)
 
-  // A whole drag is one action, from the move that begins it.
+  // A whole drag is one action, from the move that begins it. The figures are spelled out, so that
+  // a slip in a constant can't change this too.
   spec begins = (old @hands.grips).get(pointer) is some(held)
     and not held.is_drag
-    and not ((point - held.start).length() <= tap_slack)
+    and not ((point - held.start).length() <= 0.14)
+    and not ((on_screen - held.start_on_screen).length() <= 10.0 + 1e-3)
   spec start = old Snapshot.of(telescope.mirror, telescope.covered, telescope.first_light)
   claim is_recorded_if(begins, old telescope.history, telescope.history, start)
   claim if begins { @hands.grips.get(pointer)?.is_drag == true }
+
+  // Until then it's a tap. It costs no move, takes hold of nothing, and stays where it began.
+  claim if not begins and (old @hands.grips).get(pointer)?.is_drag == false {
+    identical(
+      (@hands, telescope.mirror, telescope.frame, telescope.first_light),
+      old (@hands, telescope.mirror, telescope.frame, telescope.first_light),
+    )
+  }
 
   var grip = @hands.grips.get(pointer) else return
   if not grip.is_drag {

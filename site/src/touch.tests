@@ -2,7 +2,7 @@ import test_tabs { BrowserTab, TestColor, css, wait }
 import ./helpers {
   dipper_spots, expect_dipper_intact, gauges, has_spot_at, is_middle_white, marker_at, mirror_at,
   expect_no_sway, put_finger, slide_finger, sway, open_dipper, open_page, point_at_mirror, segment,
-  status, switch_motors_off, tap_mirror, tilt, try_experiment, use_tool,
+  status, switch_motors_off, tap_mirror, tilt, touch_and_slide, try_experiment, use_tool,
 }
 import ./layout { corners }
 
@@ -74,6 +74,51 @@ test "a finger's tap counts once, even if it slips a little, and an interrupted 
   slide_finger(tab, 1, 0.1, 1.0)
   tab.finger_up()
   expect tab.name_of(segment("A4")) == "Segment A4"
+}
+
+// Each press begins just inside A4, and most slide out of it.
+test "with any tool or window, a press is a tap as far as 10 px or 0.14 of a hexagon, and no further" {
+  set_time_limit(300s)
+  (width, height) = each((320, 640), (390, 844), (1920, 1080))
+  tab = open_page()
+  tab.resize(width, height)
+  for (key, way, name) in [
+    ("f", Vector { y: 1.0 }, "Segment A4"),
+    ("c", Vector { x: 0.6, y: 0.8 }, "Segment A4, covered"),
+    ("m", Vector { x: -0.8, y: 0.6 }, "Segment A4, motor off"),
+    ("t", Vector { x: -1.0 }, "Segment A4, chosen"),
+  ] {
+    tab.press(key)
+    slack = max(10.0, 0.139 * tab.bounding_box(css(".mirror")).width / 5.8)
+    for is_tap in [true, false] {
+      start = Vector { y: 1.42 }
+      touch_and_slide(tab, start, way * if is_tap { slack } else { slack + 0.3 })
+
+      // Coming back doesn't make a drag into a tap.
+      if not is_tap { slide_finger(tab, 1, start.x, start.y) }
+      wait(200ms)
+      expect status(tab).starts_with("Let go soon") == not is_tap
+      tab.finger_up()
+      wait(200ms)
+      if is_tap {
+        expect tab.name_of(segment("A4")) == name and is_disturbed(tab) == (key == "f")
+      } else {
+        expect gauges(tab)[2..] == ["18 of 18", "18 of 18"]
+      }
+
+      tab.press("r")
+    }
+  }
+}
+
+test "on a phone, a tap on the frame may slide as far, and the frame is no wider for that" {
+  tab = open_page()
+  tab.resize(320, 640)
+  tap_mirror(tab, 2.09, 2.09)
+  touch_and_slide(tab, Vector {}, Vector { y: -10.0 })
+  expect not is_disturbed(tab)
+  tab.finger_up()
+  expect is_disturbed(tab)
 }
 
 test "dragging the frame shakes the whole mirror" {
