@@ -18,8 +18,10 @@ pub table Tool | label: Str | hint: Str {
   tune         | "Tune"     | "Tap a hexagon to choose it, and then nudge it."
 }
 
-// A press that strays no farther than this is still a tap.
+// A press is still a tap while it's within either of these of where it began. The second is in
+// pixels, with a little over because a browser rounds where a finger is.
 const tap_slack = 0.14
+const tap_slack_on_screen = 10.0 + 1e-3
 
 // These say what dragging by the width of a segment does.
 const tilt_for_drag = 4.5
@@ -205,6 +207,7 @@ pub fn move(pointer: Int, point: Vector, on_screen: Vector) {
   var grip = @hands.grips.get(pointer) else return
   if not grip.is_drag {
     if (point - grip.start).length() <= tap_slack { return }
+    if (on_screen - grip.start_on_screen).length() <= tap_slack_on_screen { return }
     grip.is_drag = true
     if grip.place is some(place) {
       grip.first_tilt = telescope.mirror.at(place).pose.tilt
