@@ -88,12 +88,25 @@ const click = label => inPage(async label => {
 
 const beams = () => inPage(() => document.querySelectorAll(".gauge dd")[2]?.innerText)
 
-// It reads a copy, since Chromium takes a canvas off the GPU if its pixels are often read.
+// These read copies, since Chromium takes a canvas off the GPU if its pixels are often read.
 const isMiddleWhite = () => inPage(() => {
   const star = document.querySelector(".sky canvas")
   const pen = new OffscreenCanvas(1, 1).getContext("2d", { willReadFrequently: true })
   pen.drawImage(star, -star.width / 2, -star.height / 2)
   return pen.getImageData(0, 0, 1, 1).data.every(level => level > 250)
+})
+
+// A digest of all the pixels of every canvas.
+const pictures = () => inPage(async () => {
+  const digests = [...document.querySelectorAll("canvas")].map(async canvas => {
+    const { width, height } = canvas
+    const pen = new OffscreenCanvas(width, height).getContext("2d", { willReadFrequently: true })
+    pen.drawImage(canvas, 0, 0)
+    const digest = await crypto.subtle.digest("SHA-256", pen.getImageData(0, 0, width, height).data)
+    return new Uint32Array(digest).join()
+  })
+
+  return (await Promise.all(digests)).join(" ")
 })
 
 // It waits for the browser to give the star's canvas back, so the loss is known to be real.
@@ -107,20 +120,35 @@ async function resetGraphics() {
   await until("the canvas is restored", 60, () => inPage(() => window.isRestored))
 }
 
+// Not every browser tells the page.
+const wipeSilently = () => inPage(() => {
+  for (const canvas of document.querySelectorAll("canvas")) canvas.getContext("2d").reset()
+})
+
+async function expectToComeBack(scene) {
+  const before = await pictures()
+  for (const wipe of [resetGraphics, wipeSilently]) {
+    await wipe()
+    await until(`${scene} is as it was before ${wipe.name}`, 10, async () => {
+      assert.equal(await beams(), "18 of 18")
+      return (await pictures()) === before
+    })
+  }
+}
+
 try {
   await send("Page.navigate", { url: `http://127.0.0.1:${server.address().port}/` }, sessionId)
   await until("the page has loaded", 60, beams)
   for (const label of ["Still", "Start over"]) await click(label)
-  for (const view of ["wide view", "close-up"]) {
+  for (const view of ["the wide view", "the close-up"]) {
+    await expectToComeBack(view)
     assert(await isMiddleWhite())
-    await resetGraphics()
-    await until(`the star is back in the ${view}`, 10, async () => {
-      assert.equal(await beams(), "18 of 18")
-      return isMiddleWhite()
-    })
-
     await click("Close-up")
   }
+
+  // Undo leaves the scramble at rest.
+  for (const label of ["18", "Raise", "Undo"]) await click(label)
+  await expectToComeBack("a challenge")
 } finally {
   await send("Browser.close")
   await once(browser, "close")
