@@ -10,6 +10,10 @@ import ./touch
 // The arrow stands this far from the middle, in percent of the picture's width.
 const arrow_reach = 44.0
 
+// A browser may wipe a canvas when it resets its graphics, and needn't say so. So even a star at
+// rest is painted again, after this many milliseconds.
+const repaint_after = 1000.0
+
 live percent_per_tilt = 100.0 * settings.lens.pixels_per_tilt / F64(camera.size)
 
 // `children` goes at the end of the row of buttons under the star.
@@ -52,14 +56,15 @@ view Film(lens: Lens) {
 fn film(canvas: HTMLCanvasElement, lens: Lens) {
   pen = canvas.get_context("2d", alpha: false) else return
   tables = camera.new_camera(lens)
-  var shown: List<Beam>? = none
+  var shown: List<Beam>? = none, shown_at = 0.0, now = 0.0
   loop {
-    if shown != telescope.beams {
+    if shown != telescope.beams or now - shown_at >= repaint_after {
       shown = telescope.beams
+      shown_at = now
       pen.put_image_data(ImageData(camera.expose(tables, telescope.beams), camera.size), 0, 0)
     }
 
-    _ = await Window.next_frame()
+    now = await Window.next_frame()
   }
 }
 
