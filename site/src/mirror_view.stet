@@ -14,7 +14,9 @@ pub view MirrorView() {
     class.can-shake={touch.tool == :flick}
     role="group"
     aria-label="The mirror"
-    on.pointerdown={if event.button == 0 { touch.press(event.id, point_of(event), on_screen(event)) }}
+    on.pointerdown={
+      if event.button == 0 { touch.press(event.id, point_of(event), on_screen(event)) }
+    }
     on.pointermove={
       if not event.touch { touch.hover(point_of(event)) }
       touch.move(event.id, point_of(event), on_screen(event))
