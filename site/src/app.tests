@@ -1,7 +1,7 @@
 import test_tabs { BrowserTab, TestColor, becomes_true, css, wait }
 import ./helpers {
   expect_dipper_intact, gauges, has_spot_at, is_middle_white, mirror_at, open_dipper, open_page,
-  segment, sky_at, status, tap_mirror, try_experiment, use_tool,
+  segment, status, tap_mirror, try_experiment, use_tool,
 }
 import ./layout { Place }
 

@@ -1,3 +1,4 @@
+import ./helpers { flat_except }
 import ./layout { corners }
 import ./nudges { step }
 import ./readout { Readout }
@@ -8,7 +9,7 @@ const in_line = List.filled(segment_count, Pose {})
 
 fn seated_at(seats: [Pose]) -> Mirror { Challenge(seats).first_mirror() }
 
-fn with_a1(seat: Pose) -> Mirror { seated_at([seat] + in_line[1..]) }
+fn with_a1(seat: Pose) -> Mirror { seated_at(flat_except(:a1, seat)) }
 
 fn outcome_for(mirror: Mirror, covered: [Place] = []) -> Outcome {
   var challenge = Challenge(in_line)
@@ -120,8 +121,8 @@ test "with one mount out, it's won just if no corner has a step of over 200 nm" 
   y: i8,
   piston: i8,
 ) {
-  var seats = in_line
-  seats[Int(place)] = Pose { piston: F64(piston), tilt: Vector { x: F64(x), y: F64(y) } } / 499.0
+  seat = Pose { piston: F64(piston), tilt: Vector { x: F64(x), y: F64(y) } } / 499.0
+  seats = flat_except(place, seat)
   expect (outcome_for(seated_at(seats)) == :won) == (highest_step_at_a_corner(seats) <= 200.0)
 }
 

@@ -1,8 +1,8 @@
 import test_tabs { BrowserTab, css, wait }
 import ./helpers {
-  chosen, edges, gauges, marker_at, mirror_at, nudge, open_on_device, open_page, point_at_mirror,
-  put_finger, segment, slide_finger, start_challenge, switch_motors_off, tilt, touch_and_slide,
-  try_experiment, use_tool,
+  chosen, drag_by_keys, edges, expect_not_pressed, expect_pressed, experiment, gauges, marker_at,
+  mirror_at, nudge, open_on_device, open_page, point_at_mirror, put_finger, segment, slide_finger,
+  start_challenge, switch_motors_off, tilt, touch_and_slide, try_experiment, use_tool,
 }
 import ./layout { Place }
 import ./vector { Vector }
@@ -103,8 +103,9 @@ test "First light is won by stacking the spots, and then leveling from the hub o
     player.press(button)
   }
 
-  for button in ["Still", "Tune"] { expect tab.attribute(button, "aria-pressed") == "true" }
-  expect tab.attribute("Close-up", "aria-pressed") == "false" and tab.is_focused(segment("A1"))
+  expect_pressed(tab, ["Still", "Tune"])
+  expect_not_pressed(tab, ["Close-up"])
+  expect tab.is_focused(segment("A1"))
   expect gauges(tab)[2..] == ["18 of 18", "0 of 18"] and to_stack(tab).size == size
   expect heading(tab) == "Stack" and advice(tab).starts_with("{size} spots to stack.")
   player.win()
@@ -204,7 +205,8 @@ test "only a drag of a hexagon, or a nudge that does something, is a move" {
   point_at_mirror(tab, 2.0, 0.0)
   tab.pointer_up()
   use_tool(tab, "Cover", ["B2"])
-  for button in ["Shake the frame", "Gale", "Motor", "All off"] { tab.click(button) }
+  for button in ["Shake the frame", "Gale"] { tab.click(button) }
+  switch_motors_off(tab)
   use_tool(tab, "Tune", ["B2"])
   expect moves(tab) == "0 moves"
 
@@ -214,9 +216,7 @@ test "only a drag of a hexagon, or a nudge that does something, is a move" {
   tab.click("Raise")
   tab.finger_up()
   expect moves(tab) == "1 move" and chosen(tab) == "A4"
-  tab.focus(segment("B3"))
-  tab.key_down("shift")
-  for _ in 0..3 { tab.press("left") }
+  drag_by_keys(tab, "B3", "left", 3)
   tab.key_up("shift")
   expect moves(tab) == "2 moves"
 
@@ -323,9 +323,7 @@ test "Undo takes back a shake or Try again, with the moves, and the game can sti
   for _ in 0..3 { tab.click("Undo") }
   expect standing(tab) == noted
 
-  // Neither of the last two switches a motor on.
-  experiment = css(".experiments button", showing: "Eighteen stars")
-  for slip in ["Try again", "First light with 3 segments", experiment] {
+  for slip in ["Try again", "First light with 3 segments", experiment("Eighteen stars")] {
     tab.click(slip)
     wait(500ms)
     tab.click("Undo")
@@ -406,8 +404,8 @@ test "Undo takes back a slip that switched motors on, and the game can still be 
     ["Start over"],
     ["Motor", "All on"],
     ["Motor", segment("A1")],
-    [css(".experiments button", showing: "Two mirrors")],
-    [css(".experiments button", showing: "The Big Dipper")],
+    [experiment("Two mirrors")],
+    [experiment("The Big Dipper")],
   ]
 
   for slip in slips {

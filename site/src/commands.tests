@@ -1,6 +1,7 @@
 import test_tabs { role, wait }
 import ./helpers {
-  chosen, edges, gauges, is_middle_white, open_page, segment, switch_motors_off, tilt,
+  chosen, edges, expect_not_pressed, expect_pressed, gauges, is_middle_white, open_page, segment,
+  switch_motors_off, tilt,
 }
 
 with test_tabs
@@ -12,11 +13,11 @@ test "each toggle's key presses its button, once however long it's held" {
     ("z", "Close-up"), ("l", "Slow"),
   ]
   for (key, button) in keys {
-    expect tab.attribute(button, "aria-pressed") == "false"
+    expect_not_pressed(tab, [button])
     tab.key_down(key)
     tab.key_repeat(key)
     tab.key_up(key)
-    expect tab.attribute(button, "aria-pressed") == "true"
+    expect_pressed(tab, [button])
   }
 
   // None of them has touched the mirror.

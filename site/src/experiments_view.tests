@@ -1,7 +1,7 @@
 import test_tabs { wait }
 import ./helpers {
   gauges, has_spot_at, is_middle_white, leave_close_up, open_page, segment, sky_at, status,
-  try_experiment, use_tool,
+  switch_motors_off, try_experiment, use_tool,
 }
 import ./layout { Place }
 
@@ -88,8 +88,7 @@ test "all the covers or motors can be changed at once" {
 test "an experiment moves mounts whose motors are off" {
   set_time_limit(120s)
   tab = open_page()
-  tab.click("Motor")
-  tab.click("All off")
+  switch_motors_off(tab)
   tab.click("Shake the frame")
   wait(12s)
   expect status(tab) == "18 segments are out of line, and their motors are off."

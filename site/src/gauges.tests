@@ -66,8 +66,7 @@ test "a step of just 200 nm reads as that, and a Sharpness of 89.6% doesn't read
 test "with every motor off, the page never says that the motors are closing the steps" {
   set_time_limit(120s)
   tab = open_page()
-  tab.click("Motor")
-  tab.click("All off")
+  switch_motors_off(tab)
   tab.click("Breeze")
   var sentences = Set<Text>()
   for _ in 0..20 {

@@ -1,6 +1,13 @@
-// Steps and questions that the page's tests share.
+// Steps and questions that the tests share.
 import test_tabs { BrowserTab, TestColor, css, open_blank_tab, open_tab, wait }
+import ./layout { Place }
+import ./pose { Pose }
 import ./vector { Vector }
+
+// The poses of a mirror that's in line, but for one segment.
+pub fn flat_except(place: Place, pose: Pose) -> List<Pose> {
+  Place.all.map(other => if other == place { pose } else { Pose {} })
+}
 
 // Ten frames a second is the fewest at which the telescope keeps real time. The wind is stopped, so
 // that only the test moves the mirror.
@@ -23,6 +30,16 @@ pub fn open_on_device(has_touch_screen: Bool) -> BrowserTab {
 }
 
 pub fn segment(label: Str) -> Text { css(".segment[data-place={label}]") }
+
+pub fn experiment(title: Str) -> Text { css(".experiments button", showing: title) }
+
+pub fn expect_pressed(tab: BrowserTab, buttons: [Str]) {
+  for button in buttons { expect tab.attribute(button, "aria-pressed") == "true" }
+}
+
+pub fn expect_not_pressed(tab: BrowserTab, buttons: [Str]) {
+  for button in buttons { expect tab.attribute(button, "aria-pressed") == "false" }
+}
 
 // The color where a spot with this tilt would be. The picture runs from -9 to 9.
 pub fn sky_at(tab: BrowserTab, x: F64, y: F64) -> TestColor {
@@ -88,6 +105,13 @@ pub fn touch_and_slide(tab: BrowserTab, point: Vector, pixels: Vector) {
   tab.finger_move(css(".mirror"), left + pixels.x, top + pixels.y)
 }
 
+// Takes hold of a segment from the keyboard, and doesn't let go.
+pub fn drag_by_keys(tab: BrowserTab, label: Str, key: Str, presses: Int) {
+  tab.focus(segment(label))
+  tab.key_down("shift")
+  for _ in 0..presses { tab.press(key) }
+}
+
 // How far the picture has swayed with the frame.
 pub fn sway(tab: BrowserTab) -> Vector {
   (still, swayed) = (tab.bounding_box(css(".mirror")), tab.bounding_box(css(".mirror canvas")))
@@ -114,14 +138,14 @@ pub fn gauges(tab: BrowserTab) -> List<Text> { tab.texts(css(".gauge dd")) }
 pub fn status(tab: BrowserTab) -> Text { tab.texts(css(".gauges [role=status]")).join("") }
 
 pub fn try_experiment(tab: BrowserTab, title: Str) {
-  tab.click(css(".experiments button", showing: title))
+  tab.click(experiment(title))
   wait(200ms)
 }
 
 pub fn start_challenge(tab: BrowserTab, size: Int) { tab.click("First light with {size} segments") }
 
 pub fn leave_close_up(tab: BrowserTab) {
-  expect tab.attribute("Close-up", "aria-pressed") == "true"
+  expect_pressed(tab, ["Close-up"])
   tab.click("Close-up")
   wait(200ms)
 }

@@ -1,12 +1,9 @@
 import ./beams { reflect }
+import ./helpers { flat_except }
 import ./layout { segment_count }
 import ./segment { Knock }
 import ./ticks
 import ./vector { Vector }
-
-fn flat_except(place: Place, pose: Pose) -> List<Pose> {
-  Place.all.map(other => if other == place { pose } else { Pose {} })
-}
 
 fn sharpness_with(poses: [Pose], covered: [Place]) -> F64 {
   sharpness_of(reflect(poses, Set.of(covered))) else panic("there's no light")

@@ -1,8 +1,5 @@
+import ./helpers { flat_except }
 import ./vector { Vector }
-
-fn flat_except(place: Place, pose: Pose) -> List<Pose> {
-  Place.all.map(other => if other == place { pose } else { Pose {} })
-}
 
 test "a raised segment reads a step down, and its neighbor reads a step up" {
   poses = flat_except(:b1, Pose { piston: 2.0 })

@@ -1,5 +1,5 @@
 import test_tabs { open_blank_tab, open_tab, wait }
-import ./helpers { gauges, is_middle_white, open_page, status }
+import ./helpers { expect_pressed, gauges, is_middle_white, open_page, status }
 
 with test_tabs
 
@@ -7,7 +7,7 @@ test "at first a breeze ripples the star, without breaking it" {
   tab = open_tab("/")
   tab.set_frame_rate(10)
   wait(3s)
-  expect tab.attribute("Breeze", "aria-pressed") == "true"
+  expect_pressed(tab, ["Breeze"])
   expect gauges(tab)[1] != "0 nm" and is_middle_white(tab)
 }
 

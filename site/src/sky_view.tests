@@ -1,7 +1,7 @@
 import test_tabs { BrowserTab, css, wait }
 import ./helpers {
-  gauges, has_spot_at, marker_at, open_on_device, start_challenge, open_page, point_at_mirror,
-  sky_at, try_experiment, use_tool,
+  expect_pressed, gauges, has_spot_at, marker_at, open_on_device, open_page, point_at_mirror,
+  sky_at, start_challenge, switch_motors_off, try_experiment, use_tool,
 }
 import ./layout { Place }
 
@@ -58,8 +58,7 @@ test "a spot that's parked as low as it goes is clear of the star's buttons, whi
   (width, height) = each((320, 640), (390, 844), (1366, 800))
   tab = open_page()
   tab.resize(width, height)
-  tab.click("Motor")
-  tab.click("All off")
+  switch_motors_off(tab)
   point_at_mirror(tab, 0.0, -1.0)
   tab.pointer_down()
   point_at_mirror(tab, 0.0, 1.5)
@@ -70,7 +69,7 @@ test "a spot that's parked as low as it goes is clear of the star's buttons, whi
   expect_buttons_clear_of_star(tab)
   for button in star_buttons {
     tab.click(button)
-    expect tab.attribute(button, "aria-pressed") == "true"
+    expect_pressed(tab, [button])
   }
 }
 

@@ -1,8 +1,9 @@
 import test_tabs { BrowserTab, TestColor, css, wait }
 import ./helpers {
-  dipper_spots, expect_dipper_intact, gauges, has_spot_at, is_middle_white, marker_at, mirror_at,
-  expect_no_sway, put_finger, slide_finger, sway, open_dipper, open_page, point_at_mirror, segment,
-  status, switch_motors_off, tap_mirror, tilt, touch_and_slide, try_experiment, use_tool,
+  dipper_spots, drag_by_keys, expect_dipper_intact, expect_no_sway, expect_pressed, experiment,
+  gauges, has_spot_at, is_middle_white, marker_at, mirror_at, open_dipper, open_page,
+  point_at_mirror, put_finger, segment, slide_finger, status, sway, switch_motors_off, tap_mirror,
+  tilt, touch_and_slide, try_experiment, use_tool,
 }
 import ./layout { corners }
 
@@ -254,18 +255,11 @@ test "an experiment that's begun in the middle of a drag is set up whole" {
   tab = open_page()
   put_finger(tab, 1, 1.732, 1.0)
   slide_finger(tab, 1, 0.732, 1.0)
-  tab.press_in(css(".experiments button", showing: "The Big Dipper"), "enter")
+  tab.press_in(experiment("The Big Dipper"), "enter")
   wait(3s)
   tab.finger_up()
   wait(5s)
   expect has_spot_at(tab, 5.7, 1.5)
-}
-
-// Takes hold of a segment from the keyboard, and doesn't let go.
-fn drag_by_keys(tab: BrowserTab, label: Str, key: Str, presses: Int) {
-  tab.focus(segment(label))
-  tab.key_down("shift")
-  for _ in 0..presses { tab.press(key) }
 }
 
 test "the keyboard can move one of the Big Dipper's spots, and park it" {
@@ -348,7 +342,7 @@ test "with Motor, a drag from off the hexagons does nothing, even after a change
   point_at_mirror(tab, 0.0, 0.0)
   tab.pointer_down()
   tab.press("f")
-  expect tab.attribute("Flick", "aria-pressed") == "true"
+  expect_pressed(tab, ["Flick"])
   point_at_mirror(tab, 1.0, 0.0)
   tab.pointer_up()
   expect_no_sway(tab)

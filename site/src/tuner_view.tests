@@ -1,9 +1,9 @@
 import test_tabs { BrowserTab, TestColor, css, wait }
 import ./helpers {
-  chosen, dipper_spots, edges, expect_dipper_intact, expect_no_sway, gauges, has_spot_at, marker_at,
-  is_middle_white, middle_in_sky, mirror_at, nudge, open_dipper, open_page, point_at_mirror,
-  put_finger, segment, sky_at, slide_finger, status, switch_motors_off, tap_mirror, tilt,
-  try_experiment, use_tool,
+  chosen, dipper_spots, edges, expect_dipper_intact, expect_no_sway, gauges, has_spot_at,
+  is_middle_white, marker_at, middle_in_sky, mirror_at, nudge, open_dipper, open_page,
+  point_at_mirror, put_finger, segment, sky_at, slide_finger, status, switch_motors_off, tap_mirror,
+  tilt, try_experiment, use_tool,
 }
 import ./layout { Place }
 

@@ -1,8 +1,8 @@
 import test_tabs { BrowserTab, css, open_tab, wait }
 import ./helpers {
-  chosen, edges, expect_dipper_intact, expect_no_sway, gauges, nudge, open_dipper, open_on_device,
-  open_page, point_at_mirror, segment, start_challenge, switch_motors_off, tilt, try_experiment,
-  use_tool,
+  chosen, edges, expect_dipper_intact, expect_no_sway, expect_not_pressed, expect_pressed, gauges,
+  nudge, open_dipper, open_on_device, open_page, point_at_mirror, segment, start_challenge,
+  switch_motors_off, tilt, try_experiment, use_tool,
 }
 
 with test_tabs
@@ -11,10 +11,6 @@ with test_tabs
 fn undo(tab: BrowserTab) {
   tab.click("Undo")
   wait(200ms)
-}
-
-fn expect_pressed(tab: BrowserTab, buttons: [Str]) {
-  for button in buttons { expect tab.attribute(button, "aria-pressed") == "true" }
 }
 
 test "choices aren't actions, and Undo leaves them as they are" {
@@ -62,7 +58,7 @@ test "the button, U and Ctrl+Z each go one action further back" {
   undo(tab)
   expect gauges(tab)[3] == "18 of 18" and chosen(tab) == "B1"
   expect_pressed(tab, ["Tune", "Fine"])
-  expect tab.attribute("Close-up", "aria-pressed") == "false"
+  expect_not_pressed(tab, ["Close-up"])
 }
 
 test "a key that's held down undoes only one action" {
