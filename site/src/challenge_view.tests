@@ -1,98 +1,14 @@
 import test_tabs { BrowserTab, css, wait }
 import ./helpers {
-  chosen, drag_by_keys, edges, expect_not_pressed, expect_pressed, experiment, gauges, marker_at,
-  mirror_at, nudge, open_on_device, open_page, point_at_mirror, put_finger, segment, slide_finger,
-  start_challenge, switch_motors_off, tilt, touch_and_slide, try_experiment, use_tool,
+  advice, chosen, drag_by_keys, edges, expect_not_pressed, expect_pressed, gauges, heading,
+  marker_at, mirror_at, moves, nudge, open_on_device, open_page, point_at_mirror, put_finger,
+  segment, slide_finger, start_challenge, switch_motors_off, tilt, to_stack, try_experiment,
+  use_tool,
 }
 import ./layout { Place }
-import ./vector { Vector }
+import ./player { Player, number_in }
 
 with test_tabs
-
-// The stage or the result, or nothing if there's neither.
-fn heading(tab: BrowserTab) -> Text { tab.texts(css(".progress h2")).join("") }
-
-fn advice(tab: BrowserTab) -> Text { tab.texts(css(".progress p")).join("") }
-fn moves(tab: BrowserTab) -> Text { tab.texts(css(".moves")).join("") }
-
-fn to_stack(tab: BrowserTab) -> List<Text> {
-  marked = Place.all.filter(place => tab.name_of(segment(place.label)).contains("to stack"))
-  marked.map(place => place.label)
-}
-
-fn number_in(word: Str) -> Int {
-  word.replace(",", "").replace("−", "-").to_int() else panic("{word} isn't a number")
-}
-
-// Someone who goes only by what the page shows, and keeps their own count of moves until they win.
-type Player { tab: BrowserTab, uses_keys: Bool = false, moves: Int = 0 }
-
-table key_for(button: Str) -> Str? {
-  "Left"  => "left"
-  "Right" => "right"
-  "Up"    => "up"
-  "Down"  => "down"
-  "Raise" => "pageup"
-  "Lower" => "pagedown"
-  else    => none
-}
-
-// By keyboard, it nudges with the shortcuts, and tabs its way to any other control.
-fn Player.press(self, target: Str) {
-  if not @uses_keys { return @tab.click(target) }
-  if key_for(target) is some(key) { return @tab.press(key) }
-  for _ in 0..60 {
-    if @tab.is_focused(target) { return @tab.press("enter") }
-    @tab.press("tab")
-  }
-
-  panic("Tab never reaches {target}")
-}
-
-// Nudges a reading to within 25 nm of zero, with `less` if it's above that and `more` if it's
-// below.
-fn Player.cancel_out(edit self, reading: Int, less: Str, more: Str) {
-  fine_steps = (reading.abs() + 25) / 50
-  for (stride, count) in [("Coarse", fine_steps / 10), ("Fine", fine_steps % 10)] {
-    if count > 0 and @tab.attribute(stride, "aria-pressed") == "false" {
-      if @uses_keys { @tab.press("x") } else { @tab.click(stride) }
-    }
-
-    for _ in 0..count {
-      if heading(@tab) != "First light!" { @moves += 1 }
-      @press(if reading > 0 { less } else { more })
-    }
-  }
-}
-
-fn Player.stack(edit self, label: Str) {
-  @press(segment(label))
-  for reading in tilt(@tab) {
-    words = reading.words().list()
-    size = number_in(words[0])
-    match words[1] {
-      "left" => @cancel_out(-size, "Left", "Right")
-      "right" => @cancel_out(size, "Left", "Right")
-      "up" => @cancel_out(-size, "Up", "Down")
-      "down" => @cancel_out(size, "Up", "Down")
-      else => {}
-    }
-  }
-}
-
-// The first edge is against the hub or the inner ring.
-fn Player.level(edit self, label: Str, above: Int = 0) {
-  @press(segment(label))
-  @cancel_out(number_in(edges(@tab)[0].words().list()[1]) - above, "Lower", "Raise")
-}
-
-fn Player.win(edit self) {
-  for label in to_stack(@tab) { @stack(label) }
-  expect heading(@tab) == "Phase"
-  for place in Place.all { @level(place.label) }
-  expect heading(@tab) == "First light!"
-  expect advice(@tab) == "You lined the mirror up by hand, in {@moves} moves."
-}
 
 test "First light is won by stacking the spots, and then leveling from the hub outward" {
   set_time_limit(480s)
@@ -227,32 +143,6 @@ test "only a drag of a hexagon, or a nudge that does something, is a move" {
   expect moves(tab) == at_stop and at_stop != "2 moves"
 }
 
-fn slide_right(tab: BrowserTab, place: Place, pixels: F64) {
-  touch_and_slide(tab, place.center(), Vector { x: pixels })
-  wait(1s)
-  tab.finger_up()
-}
-
-test "on a phone, a tap that slides 9 px is no move, and a slide of 14 px is one" {
-  set_time_limit(120s)
-  (width, height) = each((320, 640), (390, 844))
-  tab = open_on_device(true)
-  tab.resize(width, height)
-  start_challenge(tab, 3)
-  wait(12s)
-  three = to_stack(tab)
-  in_line = Place.all.filter(place => place != :a1 and not three.has(place.label))
-  slide_right(tab, in_line[0], 9.0)
-  expect chosen(tab) == in_line[0].label and tilt(tab) == ["0 sideways", "0 up or down"]
-  expect moves(tab) == "0 moves"
-  tab.click("Cover")
-  slide_right(tab, in_line[0], 9.0)
-  expect tab.name_of(segment(in_line[0].label)).contains("covered") and gauges(tab)[2] == "17 of 18"
-  tab.click("Tune")
-  slide_right(tab, in_line[1], 14.0)
-  expect moves(tab) == "1 move" and tilt(tab)[0].ends_with("right")
-}
-
 test "starting lets go of a hexagon, and it isn't won while one is held" {
   set_time_limit(120s)
   tab = open_page()
@@ -299,151 +189,6 @@ test "the hexagons that are still to stack have a blue ring, with any tool" {
 
   expect ringed.map(place => "{place.label}") == three[2..] and to_stack(tab) == three[2..]
   expect advice(tab).starts_with("1 spot to stack.")
-}
-
-// The stage, the moves and the chosen segment's readings.
-fn standing(tab: BrowserTab) -> List<Text> {
-  tab.texts(css(".progress h2, .moves")) + tilt(tab) + edges(tab)
-}
-
-test "Undo takes back a shake or Try again, with the moves, and the game can still be won" {
-  set_time_limit(300s)
-  tab = open_page()
-  var player = Player { tab }
-  start_challenge(tab, 6)
-  for label in to_stack(tab) { player.stack(label) }
-  tab.click(segment("A1"))
-  noted = standing(tab)
-  expect noted[..2] == ["Phase", "{player.moves} moves"]
-
-  tab.click("Shake the frame")
-  expect advice(tab).starts_with("18 spots to stack.")
-  nudge(tab, "Raise", times: 2)
-  expect moves(tab) == "{player.moves + 2} moves"
-  for _ in 0..3 { tab.click("Undo") }
-  expect standing(tab) == noted
-
-  for slip in ["Try again", "First light with 3 segments", experiment("Eighteen stars")] {
-    tab.click(slip)
-    wait(500ms)
-    tab.click("Undo")
-    expect standing(tab) == noted
-  }
-
-  put_finger(tab, 1, 0.0, -1.0)
-  slide_finger(tab, 1, 1.0, -1.0)
-  wait(500ms)
-  tab.finger_up()
-  expect moves(tab) == "{player.moves + 1} moves"
-  tab.click("Undo")
-  expect standing(tab) == noted
-  player.win()
-}
-
-// Makes the Fine nudges that level each segment, and returns the one that wins.
-fn Player.level_until_won(edit self) -> Text {
-  @press("Fine")
-  for place in Place.all {
-    @press(segment(place.label))
-    height = number_in(edges(@tab)[0].words().list()[1])
-    way = if height > 0 { "Lower" } else { "Raise" }
-    for _ in 0..(height.abs() + 25) / 50 {
-      @press(way)
-      @moves += 1
-      if heading(@tab) == "First light!" { return way }
-    }
-  }
-
-  panic("it was never won")
-}
-
-test "Undo takes back a win, and brings one back" {
-  set_time_limit(300s)
-  tab = open_page()
-  var player = Player { tab }
-  start_challenge(tab, 3)
-  for label in to_stack(tab) { player.stack(label) }
-  winning_nudge = player.level_until_won()
-  result = "You lined the mirror up by hand, in {player.moves} moves."
-  expect advice(tab) == result
-
-  tab.click("Undo")
-  wait(1s)
-  expect heading(tab) == "Phase" and moves(tab) == "{player.moves - 1} moves"
-  tab.click(winning_nudge)
-  expect advice(tab) == result
-  for slip in ["First light with 18 segments", "Start over"] {
-    tab.click(slip)
-    expect heading(tab) != "First light!"
-    tab.click("Undo")
-    expect heading(tab) == "First light!" and advice(tab) == result
-  }
-
-  // Motors that came on after the win don't stop it from being played again.
-  for button in ["Motor", "All on"] { tab.click(button) }
-  wait(3s)
-  tab.click("Undo")
-  expect heading(tab) == "First light!" and advice(tab) == result
-  tab.click("Undo")
-  expect heading(tab) == "Phase" and moves(tab) == "{player.moves - 1} moves"
-  for button in ["Tune", winning_nudge] { tab.click(button) }
-  expect advice(tab) == result
-}
-
-test "Undo takes back a slip that switched motors on, and the game can still be won" {
-  set_time_limit(300s)
-  tab = open_page()
-  var player = Player { tab }
-  start_challenge(tab, 3)
-  for label in to_stack(tab) { player.stack(label) }
-  tab.click(segment("A1"))
-  noted = standing(tab)
-  expect noted[..2] == ["Phase", "{player.moves} moves"]
-
-  slips: List<List<Text>> = [
-    ["Start over"],
-    ["Motor", "All on"],
-    ["Motor", segment("A1")],
-    [experiment("Two mirrors")],
-    [experiment("The Big Dipper")],
-  ]
-
-  for slip in slips {
-    for button in slip { tab.click(button) }
-    wait(10s)
-    expect heading(tab) != "Phase" and gauges(tab)[3] != "0 of 18"
-    for button in ["Undo", "Tune"] { tab.click(button) }
-    wait(200ms)
-    expect standing(tab) == noted and gauges(tab)[3] == "0 of 18"
-  }
-
-  player.win()
-}
-
-test "once the motors have taken over, only undoing their switch reopens the challenge" {
-  set_time_limit(120s)
-  tab = open_page()
-  start_challenge(tab, 3)
-  wait(12s)
-  nudge(tab, "Raise")
-  noted = standing(tab)
-  tab.click("Switch on")
-  wait(20s)
-  switch_motors_off(tab)
-  expect heading(tab) == "The motors took over."
-  tab.click("Tune")
-  nudge(tab, "Raise")
-  expect heading(tab) == "The motors took over."
-
-  for motors in ["0 of 18", "18 of 18"] {
-    tab.click("Undo")
-    wait(200ms)
-    expect heading(tab) == "The motors took over." and gauges(tab)[3] == motors
-  }
-
-  tab.click("Undo")
-  expect advice(tab).starts_with("3 spots to stack.") and moves(tab) == "1 move"
-  expect standing(tab) == noted and gauges(tab)[3] == "0 of 18"
 }
 
 const sizes_to_fit = [(320, 640), (390, 844), (1366, 800)]

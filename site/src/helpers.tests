@@ -189,3 +189,14 @@ pub fn tilt(tab: BrowserTab) -> List<Text> { tab.texts(css(".tilt p")) }
 pub fn edges(tab: BrowserTab) -> List<Text> {
   tab.texts(css(".edges dt, .edges dd")).chunks(2).map(pair => pair.join(" "))
 }
+
+// The stage or the result, or nothing if there's no challenge.
+pub fn heading(tab: BrowserTab) -> Text { tab.texts(css(".progress h2")).join("") }
+
+pub fn advice(tab: BrowserTab) -> Text { tab.texts(css(".progress p")).join("") }
+pub fn moves(tab: BrowserTab) -> Text { tab.texts(css(".moves")).join("") }
+
+pub fn to_stack(tab: BrowserTab) -> List<Text> {
+  marked = Place.all.filter(place => tab.name_of(segment(place.label)).contains("to stack"))
+  marked.map(place => place.label)
+}

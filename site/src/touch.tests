@@ -1,9 +1,10 @@
 import test_tabs { BrowserTab, TestColor, css, wait }
 import ./helpers {
-  dipper_spots, drag_by_keys, expect_dipper_intact, expect_no_sway, expect_pressed, experiment,
-  gauges, has_spot_at, is_middle_white, marker_at, mirror_at, open_dipper, open_page,
-  point_at_mirror, put_finger, segment, slide_finger, status, sway, switch_motors_off, tap_mirror,
-  tilt, touch_and_slide, try_experiment, use_tool,
+  chosen, dipper_spots, drag_by_keys, expect_dipper_intact, expect_no_sway, expect_pressed,
+  experiment, gauges, has_spot_at, is_middle_white, marker_at, mirror_at, moves, open_dipper,
+  open_on_device, open_page, point_at_mirror, put_finger, segment, slide_finger, start_challenge,
+  status, sway, switch_motors_off, tap_mirror, tilt, to_stack, touch_and_slide, try_experiment,
+  use_tool,
 }
 import ./layout { corners }
 
@@ -120,6 +121,32 @@ test "on a phone, a tap on the frame may slide as far, and the frame is no wider
   expect not is_disturbed(tab)
   tab.finger_up()
   expect is_disturbed(tab)
+}
+
+fn slide_right(tab: BrowserTab, place: Place, pixels: F64) {
+  touch_and_slide(tab, place.center(), Vector { x: pixels })
+  wait(1s)
+  tab.finger_up()
+}
+
+test "in a challenge on a phone, a tap that slides 9 px is no move, and a slide of 14 px is one" {
+  set_time_limit(120s)
+  (width, height) = each((320, 640), (390, 844))
+  tab = open_on_device(true)
+  tab.resize(width, height)
+  start_challenge(tab, 3)
+  wait(12s)
+  three = to_stack(tab)
+  in_line = Place.all.filter(place => place != :a1 and not three.has(place.label))
+  slide_right(tab, in_line[0], 9.0)
+  expect chosen(tab) == in_line[0].label and tilt(tab) == ["0 sideways", "0 up or down"]
+  expect moves(tab) == "0 moves"
+  tab.click("Cover")
+  slide_right(tab, in_line[0], 9.0)
+  expect tab.name_of(segment(in_line[0].label)).contains("covered") and gauges(tab)[2] == "17 of 18"
+  tab.click("Tune")
+  slide_right(tab, in_line[1], 14.0)
+  expect moves(tab) == "1 move" and tilt(tab)[0].ends_with("right")
 }
 
 test "dragging the frame shakes the whole mirror" {
