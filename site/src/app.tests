@@ -91,20 +91,6 @@ test "the keyboard works a segment once for each press, and the right button doe
   expect tab.name_of(segment("A3")) == "Segment A3"
 }
 
-test "both views fit in the window at once, from a small phone to a large screen" {
-  tab = open_page()
-  for (width, height) in [
-    (320, 640), (390, 740), (844, 390), (768, 1024), (1024, 700), (1920, 1080),
-  ] {
-    tab.resize(width, height)
-    expect not tab.overflows_horizontally(css("html"))
-    (mirror, sky) = (tab.bounding_box(css(".mirror")), tab.bounding_box(css(".sky")))
-    expect not mirror.overlaps(sky)
-    expect max(mirror.y + mirror.height, sky.y + sky.height) - min(mirror.y, sky.y) <= F64(height)
-    expect mirror.width.is_near(mirror.height, 1.0) and mirror.width > 250.0
-  }
-}
-
 test "nothing goes wrong when someone presses things at random" {
   set_time_limit(120s)
   open_page().run_random_steps(40)

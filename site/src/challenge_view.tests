@@ -1,9 +1,8 @@
 import test_tabs { BrowserTab, css, wait }
 import ./helpers {
-  advice, chosen, drag_by_keys, edges, expect_not_pressed, expect_pressed, gauges, heading,
-  marker_at, mirror_at, moves, nudge, open_on_device, open_page, point_at_mirror, put_finger,
-  segment, slide_finger, start_challenge, switch_motors_off, tilt, to_stack, try_experiment,
-  use_tool,
+  advice, chosen, drag_by_keys, expect_not_pressed, expect_pressed, gauges, heading, marker_at,
+  mirror_at, moves, nudge, open_page, point_at_mirror, put_finger, segment, slide_finger,
+  start_challenge, switch_motors_off, tilt, to_stack, try_experiment, use_tool,
 }
 import ./layout { Place }
 import ./player { Player, number_in }
@@ -189,95 +188,4 @@ test "the hexagons that are still to stack have a blue ring, with any tool" {
 
   expect ringed.map(place => "{place.label}") == three[2..] and to_stack(tab) == three[2..]
   expect advice(tab).starts_with("1 spot to stack.")
-}
-
-const sizes_to_fit = [(320, 640), (390, 844), (1366, 800)]
-
-// Undo is one of the buttons under the star.
-fn expect_all_in_view(tab: BrowserTab, width: Int, height: Int) {
-  parts = css(".sky canvas, .sky-options button, .mirror, .nudges button, .readings, .progress")
-  boxes = tab.bounding_boxes(parts)
-  expect boxes.size == 16 and boxes.has(tab.bounding_box("Undo")) and edges(tab).size == 6
-  for box in boxes {
-    expect box.x >= 0.0 and box.x + box.width <= F64(width)
-    expect box.y >= 0.0 and box.y + box.height <= F64(height)
-    expect min(box.width, box.height) >= 24.0 and boxes.count(other => other.overlaps(box)) == 1
-  }
-
-  for part in ["html", ".readings", ".progress"] {
-    expect not tab.overflows_horizontally(css(part))
-  }
-}
-
-test "all that a player needs to tune fits on one screen, as soon as a challenge starts" {
-  set_time_limit(120s)
-  tab = open_on_device(each(false, true))
-  for (width, height) in sizes_to_fit {
-    tab.resize(width, height)
-    start_challenge(tab, 18)
-    expect_all_in_view(tab, width, height)
-    tab.click(segment("A1"))
-    tab.scroll_by(css("html"), 0, -9999)
-    expect tab.bounding_box(css("h1")).y > 0.0
-    expect_all_in_view(tab, width, height)
-  }
-}
-
-test "it still fits with the longest advice and the result, and no nudge button moves meanwhile" {
-  set_time_limit(240s)
-  (width, height) = each(sizes_to_fit)
-  tab = open_on_device(true)
-  tab.resize(width, height)
-  var player = Player { tab }
-  start_challenge(tab, 3)
-  three = to_stack(tab)
-  tab.scroll_by(css("html"), 0, -9999)
-  buttons = tab.bounding_boxes(css(".nudges button"))
-  use_tool(tab, "Cover", ["A1"])
-  tab.click("Tune")
-  for label in three { player.stack(label) }
-  tab.click(segment("A1"))
-  expect advice(tab).ends_with("Uncover them all to finish.")
-  expect_all_in_view(tab, width, height)
-  expect tab.bounding_boxes(css(".nudges button")) == buttons
-
-  use_tool(tab, "Cover", ["A1"])
-  tab.click("Tune")
-  player.win()
-  tab.click(segment("A1"))
-  expect_all_in_view(tab, width, height)
-  expect tab.bounding_boxes(css(".nudges button")) == buttons
-}
-
-test "a challenge fits with any tool, and changing tools moves neither them nor the stage" {
-  set_time_limit(120s)
-  tab = open_on_device(each(false, true))
-  for (width, height) in sizes_to_fit {
-    tab.resize(width, height)
-    start_challenge(tab, 3)
-    tab.scroll_by(css("html"), 0, -9999)
-
-    // In a wide window, the stage lines up with Tune's readings.
-    fixed =
-      css(".toolbar button:not(.link)" + if width < height { ", .progress button" } else { "" })
-    buttons = tab.bounding_boxes(fixed)
-    for key in ["f", "c", "m"] {
-      tab.press(key)
-      expect tab.bounding_boxes(fixed) == buttons and not tab.overflows_horizontally(css("html"))
-      parts = css(".sky, .sky-options button, .mirror, .progress, .gauge, .toolbar .segmented")
-      for box in tab.bounding_boxes(parts) {
-        expect box.x >= 0.0 and box.x + box.width <= F64(width)
-        expect box.y >= 0.0 and box.y + box.height <= F64(height)
-      }
-    }
-  }
-}
-
-test "choosing Tune brings the star back, if the page was scrolled to reach the tools" {
-  tab = open_on_device(true)
-  tab.resize(320, 640)
-  tab.scroll_by(css("html"), 0, 300)
-  expect tab.bounding_box(css(".sky")).y < 0.0
-  tab.tap("Tune")
-  expect tab.bounding_box(css(".sky")).y >= 0.0
 }

@@ -20,6 +20,8 @@ pub fn open_page() -> BrowserTab {
   tab
 }
 
+pub const phones: List<(Int, Int)> = [(320, 640), (390, 844)]
+
 // The buttons are larger on a touch screen.
 pub fn open_on_device(has_touch_screen: Bool) -> BrowserTab {
   tab = open_blank_tab()

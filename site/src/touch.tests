@@ -2,9 +2,9 @@ import test_tabs { BrowserTab, TestColor, css, wait }
 import ./helpers {
   chosen, dipper_spots, drag_by_keys, expect_dipper_intact, expect_no_sway, expect_pressed,
   experiment, gauges, has_spot_at, is_middle_white, marker_at, mirror_at, moves, open_dipper,
-  open_on_device, open_page, point_at_mirror, put_finger, segment, slide_finger, start_challenge,
-  status, sway, switch_motors_off, tap_mirror, tilt, to_stack, touch_and_slide, try_experiment,
-  use_tool,
+  open_on_device, open_page, phones, point_at_mirror, put_finger, segment, slide_finger,
+  start_challenge, status, sway, switch_motors_off, tap_mirror, tilt, to_stack, touch_and_slide,
+  try_experiment, use_tool,
 }
 import ./layout { corners }
 
@@ -81,7 +81,7 @@ test "a finger's tap counts once, even if it slips a little, and an interrupted 
 // Each press begins just inside A4, and most slide out of it.
 test "with any tool or window, a press is a tap as far as 10 px or 0.14 of a hexagon, and no further" {
   set_time_limit(300s)
-  (width, height) = each((320, 640), (390, 844), (1920, 1080))
+  (width, height) = each(phones + [(1920, 1080)])
   tab = open_page()
   tab.resize(width, height)
   for (key, way, name) in [
@@ -131,7 +131,7 @@ fn slide_right(tab: BrowserTab, place: Place, pixels: F64) {
 
 test "in a challenge on a phone, a tap that slides 9 px is no move, and a slide of 14 px is one" {
   set_time_limit(120s)
-  (width, height) = each((320, 640), (390, 844))
+  (width, height) = each(phones)
   tab = open_on_device(true)
   tab.resize(width, height)
   start_challenge(tab, 3)

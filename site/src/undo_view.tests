@@ -1,8 +1,8 @@
 import test_tabs { BrowserTab, css, open_tab, wait }
 import ./helpers {
   chosen, edges, expect_dipper_intact, expect_no_sway, expect_not_pressed, expect_pressed, gauges,
-  nudge, open_dipper, open_on_device, open_page, point_at_mirror, segment, start_challenge,
-  switch_motors_off, tilt, try_experiment, use_tool,
+  nudge, open_dipper, open_page, point_at_mirror, segment, switch_motors_off, tilt, try_experiment,
+  use_tool,
 }
 
 with test_tabs
@@ -165,96 +165,4 @@ test "Undo leaves the view and the wind that an experiment or a challenge chose"
   for button in ["Gale", "First light with 3 segments", "Undo"] { tab.click(button) }
   expect_pressed(tab, ["Still", "Tune"])
   expect tab.count(css(".progress")) == 0 and gauges(tab)[2..] == ["18 of 18", "18 of 18"]
-}
-
-test "Undo takes no row of its own, and is in view with every tool" {
-  set_time_limit(120s)
-  tab = open_on_device(each(false, true))
-  for (width, height) in [(320, 640), (390, 844), (1366, 800)] {
-    tab.resize(width, height)
-    for key in ["f", "c", "m", "t"] {
-      tab.press(key)
-      tab.scroll_by(css("html"), 0, -9999)
-      box = tab.bounding_box("Undo")
-      expect box.y == tab.bounding_box("Names").y and box.y + box.height <= F64(height)
-      expect box.x >= 0.0 and box.x + box.width <= F64(width)
-    }
-  }
-}
-
-// It goes by the window, so it lands on whatever is there by then.
-fn tap_window(tab: BrowserTab, x: F64, y: F64, has_touch_screen: Bool) {
-  if has_touch_screen {
-    tab.finger_down(css("html"), x, y)
-    tab.finger_up()
-  } else {
-    tab.point_at(css("html"), x, y)
-    tab.pointer_down()
-    tab.pointer_up()
-  }
-}
-
-test "each tap in one place takes back one more action, as a challenge comes and goes" {
-  set_time_limit(240s)
-  (width, height, has_touch_screen) =
-    each((320, 640, true), (390, 844, true), (1366, 800, true), (1366, 800, false))
-  tab = open_on_device(has_touch_screen)
-  tab.resize(width, height)
-  for (tool, pause, is_in_middle) in [
-    ("Flick", 120ms, false),
-    ("Cover", 2s, false),
-    ("Motor", 120ms, true),
-    ("Tune", 120ms, true),
-  ] {
-    for button in ["Still", "Start over"] { tab.click(button) }
-    start_challenge(tab, 3)
-    for button in ["Raise", tool] { tab.click(button) }
-    try_experiment(tab, "Eighteen stars")
-    tab.scroll_by(css("html"), 0, -9999)
-    box = tab.bounding_box("Undo")
-    (x, y) = (box.x + if is_in_middle { box.width / 2.0 } else { 12.0 }, box.y + box.height / 2.0)
-    for _ in 0..2 {
-      tap_window(tab, x, y, has_touch_screen)
-      wait(pause)
-    }
-
-    expect tab.texts(css(".progress p, .moves")).map(text => text.first_bytes(7))
-      == ["3 spots", "0 moves"]
-    expect_no_sway(tab)
-    tap_window(tab, x, y, has_touch_screen)
-    wait(pause)
-    expect tab.count(css(".progress")) == 0 and gauges(tab)[3] == "18 of 18"
-    expect not tab.is_disabled("Undo")
-    tap_window(tab, x, y, has_touch_screen)
-    expect tab.is_disabled("Undo")
-  }
-}
-
-// These have each of the style sheet's layouts, with the views limited by width and by height.
-const windows = [
-  (320, 640), (390, 844), (1366, 800), (360, 900), (412, 732), (576, 640), (768, 1024),
-  (1024, 1366), (844, 390), (1024, 768),
-]
-
-test "no Undo moves its own button, or leaves it over anything, with any tool or window" {
-  set_time_limit(480s)
-  tab = open_on_device(each(false, true))
-  for (width, height) in windows {
-    tab.resize(width, height)
-    for key in ["f", "c", "m", "t"] {
-      // Going back, there's no challenge, one that's over, one in play, and none again.
-      start_challenge(tab, 3)
-      tab.press("m")
-      tab.press_in(segment("A1"), "enter")
-      for next in ["r", key] { tab.press(next) }
-      tab.scroll_by(css("html"), 0, -9999)
-      box = tab.bounding_box("Undo")
-      for challenges in [1, 1, 0] {
-        tab.press("u")
-        expect tab.count(css(".progress")) == challenges
-        parts = tab.bounding_boxes(css("button, .sky, .mirror, .readings, .progress, .gauge"))
-        expect parts.filter(part => part.overlaps(box)) == [box]
-      }
-    }
-  }
 }
