@@ -1,10 +1,11 @@
 // What Undo does to First light.
 import test_tabs { BrowserTab, css, wait }
 import ./helpers {
-  advice, edges, experiment, gauges, heading, moves, nudge, open_page, put_finger, segment,
-  slide_finger, start_challenge, switch_motors_off, tilt, to_stack,
+  advice, drag_by_keys, edges, expect_not_pressed, expect_pressed, experiment, gauges, heading,
+  moves, nudge, open_page, point_at_mirror, put_finger, segment, slide_finger, start_challenge,
+  switch_motors_off, tilt, to_stack, use_tool,
 }
-import ./player { Player }
+import ./player { Player, height }
 
 with test_tabs
 
@@ -134,4 +135,64 @@ test "once the motors have taken over, only undoing their switch reopens the cha
   tab.click("Undo")
   expect advice(tab).starts_with("3 spots to stack.") and moves(tab) == "1 move"
   expect standing(tab) == noted and gauges(tab)[3] == "0 of 18"
+}
+
+test "with Motor or Cover, a drag is one move and one action, and isn't a tap" {
+  set_time_limit(120s)
+  tab = open_page()
+  start_challenge(tab, 3)
+  wait(12s)
+  tab.click("Motor")
+  point_at_mirror(tab, 0.0, 1.0)
+  tab.pointer_down()
+  point_at_mirror(tab, 0.5, 1.0)
+  wait(1s)
+  tab.pointer_up()
+  expect moves(tab) == "1 move" and heading(tab) == "Stack" and gauges(tab)[3] == "0 of 18"
+
+  tab.click("Cover")
+  drag_by_keys(tab, "B1", "left", 3)
+  tab.key_up("shift")
+  expect moves(tab) == "2 moves" and gauges(tab)[2] == "18 of 18"
+  for _ in 0..2 { tab.click("Undo") }
+  expect advice(tab).starts_with("3 spots to stack.") and moves(tab) == "0 moves"
+}
+
+test "Undo takes back Try again and then a motor, and leaves what Try again chose" {
+  set_time_limit(120s)
+  tab = open_page()
+  start_challenge(tab, 6)
+  six = to_stack(tab)
+  use_tool(tab, "Cover", ["A1", "B2"])
+  for button in ["Gale", "Close-up"] { tab.click(button) }
+  use_tool(tab, "Motor", ["C2"])
+  expect heading(tab) == "The motors took over."
+
+  tab.click("Try again")
+  expect six.size == 6 and to_stack(tab) == six and moves(tab) == "0 moves"
+  expect gauges(tab)[2..] == ["18 of 18", "0 of 18"]
+  expect_pressed(tab, ["Still", "Tune"])
+  expect_not_pressed(tab, ["Close-up"])
+
+  tab.click("Undo")
+  expect heading(tab) == "The motors took over." and gauges(tab)[2..] == ["16 of 18", "1 of 18"]
+  expect_pressed(tab, ["Still", "Tune"])
+  expect_not_pressed(tab, ["Close-up"])
+
+  tab.click("Undo")
+  expect advice(tab).starts_with("6 spots to stack.") and moves(tab) == "0 moves"
+  expect gauges(tab)[2..] == ["16 of 18", "0 of 18"]
+}
+
+test "each repeat of a held nudge key is a move and an action" {
+  tab = open_page()
+  start_challenge(tab, 3)
+  tab.click("Fine")
+  noted = height(tab)
+  tab.key_down("pageup")
+  for _ in 0..4 { tab.key_repeat("pageup") }
+  tab.key_up("pageup")
+  expect moves(tab) == "5 moves" and height(tab) == noted + 250
+  tab.click("Undo")
+  expect moves(tab) == "4 moves" and height(tab) == noted + 200
 }

@@ -77,3 +77,22 @@ test "with every motor off, the page never says that the motors are closing the 
   expect not sentences.has("The motors are comparing edges, and closing the steps.")
   expect sentences.has("The segments are trembling, and every motor is off.")
 }
+
+test "a cover hides a raised segment from Sharpness, but not from Largest step" {
+  tab = open_page()
+  switch_motors_off(tab)
+  tab.click("Tune")
+  nudge(tab, "Raise")
+  expect gauges(tab)[..2] == ["79%", "500 nm"]
+  expect status(tab) == "One segment is out of line, and its motor is off."
+  use_tool(tab, "Cover", ["A1"])
+  expect gauges(tab)[..2] == ["100%", "500 nm"] and status(tab) == "The light is arriving in step."
+
+  tab.click("Cover all")
+  wait(200ms)
+  expect gauges(tab)[..3] == ["–", "500 nm", "0 of 18"]
+  tab.click("Undo")
+  wait(200ms)
+  expect gauges(tab)[..3] == ["100%", "500 nm", "17 of 18"]
+  expect tab.name_of(segment("A1")) == "Segment A1, covered, motor off"
+}

@@ -7,6 +7,9 @@ pub fn number_in(word: Str) -> Int {
   word.replace(",", "").replace("−", "-").to_int() else panic("{word} isn't a number")
 }
 
+// The chosen segment's height at its first edge, which is against the hub or the inner ring.
+pub fn height(tab: BrowserTab) -> Int { number_in(edges(tab)[0].words().list()[1]) }
+
 // Someone who goes only by what the page shows, and keeps their own count of moves until they win.
 pub data Player { tab: BrowserTab, uses_keys: Bool = false, moves: Int = 0 }
 
@@ -71,10 +74,9 @@ pub fn Player.stack(edit self, label: Str) {
   }
 }
 
-// Chooses a segment, and reads its first edge, which is against the hub or the inner ring.
 fn Player.read_height(self, label: Str) -> Int {
   @press(segment(label))
-  number_in(edges(@tab)[0].words().list()[1])
+  height(@tab)
 }
 
 pub fn Player.level(edit self, label: Str, above: Int = 0) {

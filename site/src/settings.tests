@@ -1,5 +1,8 @@
 import test_tabs { open_blank_tab, open_tab, wait }
-import ./helpers { expect_pressed, gauges, is_middle_white, open_page, status }
+import ./helpers {
+  chosen, expect_not_pressed, expect_pressed, experiment, gauges, is_middle_white, open_page,
+  segment, start_challenge, status,
+}
 
 with test_tabs
 
@@ -47,4 +50,22 @@ test "a hidden tab carries on from where it was" {
   tab.show()
   wait(500ms)
   expect status(tab) == "Each swinging segment throws its own copy of the star."
+}
+
+test "a fresh start keeps the player's choices, but for the view, and a challenge's wind" {
+  tab = open_page()
+  for button in ["Tune", segment("C3"), "Fine", "Names", "Slow", "Gale", "Close-up"] {
+    tab.click(button)
+  }
+
+  for (start, is_close) in [(Text("Start over"), false), (experiment("Two mirrors"), true)] {
+    tab.click(start)
+    expect tab.attribute("Close-up", "aria-pressed") == "{is_close}" and chosen(tab) == "C3"
+    expect_pressed(tab, ["Tune", "Fine", "Names", "Slow", "Gale"])
+  }
+
+  start_challenge(tab, 3)
+  expect_not_pressed(tab, ["Close-up"])
+  expect_pressed(tab, ["Still", "Tune", "Fine", "Names", "Slow"])
+  expect chosen(tab) == "C3" and tab.is_focused(segment("C3"))
 }

@@ -1,6 +1,7 @@
 import test_tabs { css, wait }
 import ./helpers {
-  has_spot_at, marker_at, open_page, point_at_mirror, sky_at, try_experiment, use_tool,
+  gauges, has_spot_at, marker_at, nudge, open_page, point_at_mirror, sky_at, switch_motors_off,
+  try_experiment, use_tool,
 }
 
 with test_tabs
@@ -42,4 +43,17 @@ test "a name stays on its spot in the close-up" {
   wait(12s)
   expect marker_at(tab, "A1") == (-5.6, -4.0)
   expect sky_at(tab, -5.6, -4.0).r > 100 and sky_at(tab, -5.6, 4.0).r < 30
+}
+
+test "a spot has its name only once it's more than 1,000 nm out, and while it's uncovered" {
+  tab = open_page()
+  switch_motors_off(tab)
+  for button in ["Tune", "Names"] { tab.click(button) }
+  nudge(tab, "Right", times: 2)
+  expect gauges(tab)[..2] == ["91%", "577 nm"] and tab.texts(css(".marker")) == []
+  tab.click("Fine")
+  nudge(tab, "Right")
+  expect gauges(tab)[..2] == ["90%", "606 nm"] and tab.texts(css(".marker")) == ["A1"]
+  use_tool(tab, "Cover", ["A1"])
+  expect gauges(tab)[..2] == ["100%", "606 nm"] and tab.texts(css(".marker")) == []
 }
