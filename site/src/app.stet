@@ -40,14 +40,14 @@ claim never uses Mirror.knock except [
   knocks.flick,
   knocks.shake,
   Experiment.arrange,
-  Challenge.first_mirror,
+  Challenge.scrambled_mirror,
 ]
 
 claim never uses Mirror.nudge except [telescope.nudge]
 claim never uses Mirror.hold except [touch.move, touch.steer, touch.cancel]
 claim never uses Mirror.tick except [telescope.tick]
 claim never uses telescope.tick except [timekeeper.keep_time]
-claim never uses Mirror.new except [telescope.first_mirror, telescope.start_over, telescope.begin]
+claim never uses Mirror.new except [telescope.opening_mirror, telescope.start_over, telescope.begin]
 
 claim never uses Mirror.switch_motor except [
   telescope.toggle_motor,

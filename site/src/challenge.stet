@@ -1,5 +1,5 @@
 // The rules of First light, in which the player lines up a scrambled mirror by hand. They go by the
-// seats and not the poses, so neither the wind nor a swing makes any difference.
+// mounts and not the poses, so neither the wind nor a swing makes any difference.
 import random { Rng }
 import ./beams { reflect }
 import ./knocks { random_direction }
@@ -23,7 +23,7 @@ const stacked_tilt = 80.0
 pub type Outcome = playing | won | taken_over
 
 pub type Challenge {
-  // Where each seat starts, in the order of `Place.all`.
+  // Where each mount starts, in the order of `Place.all`.
   pub readonly scramble: List<Pose>,
   pub readonly moves: Int = 0,
   pub readonly outcome: Outcome = :playing,
@@ -55,8 +55,8 @@ fn random_length(least: F64, most: F64, edit rng: Rng) -> F64 {
   (least + (most - least) * rng.float()) / nanometers_per_wave
 }
 
-// The mirror to start from. Only its seats are scrambled, so the spots swing out from the middle.
-pub fn Challenge.first_mirror(self) -> Mirror {
+// The mirror to start from. Only its mounts are scrambled, so the spots swing out from the middle.
+pub fn Challenge.scrambled_mirror(self) -> Mirror {
   claim every place: Place { not result.at(place).is_motor_on }
 
   var mirror = Mirror()
@@ -84,7 +84,7 @@ pub fn Challenge.judge(edit self, mirror: Mirror, covered: Set<Place>) {
   if @outcome != :playing { return }
   if Place.all.any(place => mirror.at(place).is_motor_on) {
     @outcome = :taken_over
-  } else if is_clear(mirror, covered) and meets_goal(mirror.seats()) {
+  } else if is_clear(mirror, covered) and meets_goal(mirror.mounts()) {
     @outcome = :won
   }
 }
@@ -96,8 +96,8 @@ pub spec fn is_first_light(mirror: Mirror, covered: Set<Place>) -> Bool {
   }
 
   is_unaided
-    and largest_step(mirror.seats()) <= 200.0 + 1e-6
-    and sharpness_of(reflect(mirror.seats(), Set())) is some(share)
+    and largest_step(mirror.mounts()) <= 200.0 + 1e-6
+    and sharpness_of(reflect(mirror.mounts(), Set())) is some(share)
     and share >= 0.9
 }
 
@@ -105,9 +105,9 @@ fn is_clear(mirror: Mirror, covered: Set<Place>) -> Bool {
   Place.all.all(place => not covered.has(place) and mirror.at(place).hand is none)
 }
 
-fn meets_goal(seats: [Pose]) -> Bool {
-  is_level_enough(largest_step(seats))
-    and sharpness_of(reflect(seats, Set())) is some(share)
+fn meets_goal(mounts: [Pose]) -> Bool {
+  is_level_enough(largest_step(mounts))
+    and sharpness_of(reflect(mounts, Set())) is some(share)
     and is_sharp_enough(share)
 }
 
@@ -137,6 +137,6 @@ pub fn shown_step(step: F64) -> Int {
 // The stage is Stack while there are any of these, and Phase once there are none.
 pub fn unstacked(mirror: Mirror) -> List<Place> {
   Place.all.filter(
-    place => mirror.at(place).seat.tilt.length() * nanometers_per_wave > stacked_tilt
+    place => mirror.at(place).mount.tilt.length() * nanometers_per_wave > stacked_tilt
   )
 }

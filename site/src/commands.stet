@@ -6,7 +6,7 @@ import ./telescope
 import ./touch { Tool }
 import ./tuner
 
-pub type Action =
+pub type Shortcut =
   | shake
   | choose(Tool)
   | names
@@ -17,7 +17,7 @@ pub type Action =
   | nudge(Way)
   | stride
 
-const with_any_tool: List<Command<Action>> = [
+const with_any_tool: List<Command<Shortcut>> = [
   Command { id: :shake, label: "Shake the frame", keys: "s" },
   Command { id: :choose(:flick), label: "Taps flick", keys: "f" },
   Command { id: :choose(:cover), label: "Taps cover", keys: "c" },
@@ -32,7 +32,7 @@ const with_any_tool: List<Command<Action>> = [
 ]
 
 // With the other tools, these keys are left to scroll the page.
-const with_tune: List<Command<Action>> = [
+const with_tune: List<Command<Shortcut>> = [
   Command { id: :nudge(:left), label: "Tune: Left", keys: "left" },
   Command { id: :nudge(:right), label: "Tune: Right", keys: "right" },
   Command { id: :nudge(:up), label: "Tune: Up", keys: "up" },

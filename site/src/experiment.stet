@@ -49,12 +49,12 @@ pub table best_lens(experiment: Experiment) -> Lens {
 
 pub fn Experiment.covered(self) -> Set<Place> { Set.of(Place.all.filter(place => @covers(place))) }
 
-// Only the seats are moved, so the spots swing to their new places.
+// Only the mounts are moved, so the spots swing to their new places.
 pub fn Experiment.arrange(self, edit mirror: Mirror) {
   for place in Place.all {
     stranded = @stranded_at(place)
     mirror.switch_motor(place, stranded is none)
-    slip = (stranded else Pose {}) - mirror.at(place).seat
+    slip = (stranded else Pose {}) - mirror.at(place).mount
     mirror.knock(place, Knock { kick: Pose {}, slip })
   }
 }

@@ -42,7 +42,7 @@ pub fn Place.center(self) -> Vector {
 // A hexagon's corners, measured from its center.
 pub const corners = List.filled_by(6, i => Vector.from_angle(F64(i) * tau / 6.0) * corner_radius)
 
-// The segment whose mount a point is on.
+// The segment whose well a point is in. A well is the fixed hexagon that the segment swings over.
 pub fn place_at(point: Vector) -> Place? {
   Place.all.first_where(place => is_in_hexagon(point - place.center()))
 }

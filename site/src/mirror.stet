@@ -19,11 +19,11 @@ pub type Mirror { segments: List<Segment> }
     every place: Place { identical(@at(place).hand, old @at(place).hand) }
   }
 
-// Each segment is where it was, on the same seat and at the same speed.
+// Each segment is where it was, on the same mount and at the same speed.
 pub spec fn is_unmoved(before: Mirror, after: Mirror) -> Bool {
   every place: Place {
     (was, now) = (before.at(place), after.at(place))
-    identical((now.pose, now.seat, now.speed), (was.pose, was.seat, was.speed))
+    identical((now.pose, now.mount, now.speed), (was.pose, was.mount, was.speed))
   }
 }
 
@@ -32,7 +32,7 @@ pub spec fn is_unmoved(before: Mirror, after: Mirror) -> Bool {
 pub spec fn is_nudged(before: Mirror, after: Mirror, place: Place, step: Pose) -> Bool {
   (was, now) = (before.at(place), after.at(place))
   is_right = if was.can_take(step) {
-    identical(now.seat, was.seat + step)
+    identical(now.mount, was.mount + step)
       and identical(now.pose, (was.pose + step).limited_to(travel))
       and identical(now.speed, was.speed)
   } else {
@@ -48,8 +48,8 @@ pub spec fn is_nudged(before: Mirror, after: Mirror, place: Place, step: Pose) -
 pub spec fn is_put_back(before: Mirror, after: Mirror) -> Bool {
   every place: Place {
     (was, now) = (before.at(place), after.at(place))
-    identical((now.seat, now.is_motor_on), (was.seat, was.is_motor_on))
-      and identical((now.pose, now.speed), (was.seat, Pose {}))
+    identical((now.mount, now.is_motor_on), (was.mount, was.is_motor_on))
+      and identical((now.pose, now.speed), (was.mount, Pose {}))
       and now.hand is none
   }
 }
@@ -72,11 +72,11 @@ pub fn Mirror.poses(self) -> List<Pose> {
 }
 
 // The poses that the segments would come to rest in.
-pub fn Mirror.seats(self) -> List<Pose> {
+pub fn Mirror.mounts(self) -> List<Pose> {
   claim result.size == segment_count
-  claim every place: Place { identical(result[Int(place)], @at(place).seat) }
+  claim every place: Place { identical(result[Int(place)], @at(place).mount) }
 
-  @segments.map(segment => segment.seat)
+  @segments.map(segment => segment.mount)
 }
 
 pub fn Mirror.at_rest(self) -> Mirror {
@@ -91,8 +91,8 @@ pub fn Mirror.readings(self, place: Place) -> List<Reading> {
   sensors.read_edges(@poses(), place)
 }
 
-// A motor can't learn anything about a segment that it doesn't touch, or about anyone's seat, speed
-// or switch.
+// A motor can't learn anything about a segment that it doesn't touch, or about anyone's mount,
+// speed or switch.
 pub proof fn readings_are_local(one: Mirror, another: Mirror, place: Place) {
   require every other: Place {
     if other == place or place.touches(:segment(other)) {
@@ -159,10 +159,10 @@ pub fn Mirror.tick(edit self, forces: [Pose], seconds: Tick) {
     }
   }
 
-  // Time alone never moves the seat of a segment whose motor is off.
+  // Time alone never moves the mount of a segment whose motor is off.
   claim every place: Place {
     if not old @at(place).is_motor_on and old @at(place).hand is none {
-      identical(@at(place).seat, old @at(place).seat)
+      identical(@at(place).mount, old @at(place).mount)
     }
   }
 

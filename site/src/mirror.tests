@@ -89,7 +89,7 @@ test "a switch leaves its segment where it is, even in mid-swing" (place: Place,
   before = copy mirror.at(place)
   mirror.switch_motor(place, is_on)
   after = mirror.at(place)
-  expect (after.pose, after.seat, after.speed) == (before.pose, before.seat, before.speed)
+  expect (after.pose, after.mount, after.speed) == (before.pose, before.mount, before.speed)
 }
 
 type Step = knock(Place, i8, i8, i8) | hold(Place, i8, i8) | let_go(Place) | switch(Place, Bool)

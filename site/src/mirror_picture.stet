@@ -28,7 +28,7 @@ pub fn draw(
   pen.line_cap = :round
 
   draw_frame(pen)
-  for place in Place.all { draw_mount(pen, place) }
+  for place in Place.all { draw_well(pen, place) }
   gold = segment_picture.gold_reflection(pen)
   for place in Place.all {
     segment_picture.draw(pen, mirror.at(place), covered.has(place), gold)
@@ -66,7 +66,7 @@ fn draw_frame(pen: CanvasRenderingContext2D) {
 }
 
 // The dark well that shows when a segment swings aside.
-fn draw_mount(pen: CanvasRenderingContext2D, place: Place) {
+fn draw_well(pen: CanvasRenderingContext2D, place: Place) {
   trace_hexagon(pen, place.center(), 1.03)
   fill(pen, "#0b0f1c")
   stroke(pen, "#2a324a", 0.015)

@@ -13,8 +13,8 @@ test "nudges go all the way to each stop, and no farther" {
   way = each(Way.all)
   (stride, count) = each((Stride.coarse, 15), (Stride.fine, 150))
   expect nudge_to_stop(edit segment, way, stride) == count
-  expect (segment.seat - way.direction * 7.5).length() < 1e-12
-  expect (segment.pose - segment.seat).length() < 1e-12
+  expect (segment.mount - way.direction * 7.5).length() < 1e-12
+  expect (segment.pose - segment.mount).length() < 1e-12
 }
 
 test "the stop on tilt is round, and a mount that's on it can still be raised or brought back" {
@@ -44,7 +44,7 @@ test "a nudge sets nothing swinging" (way: Way, stride: Stride, is_motor_on: Boo
 test "a hexagon that's being dragged can't be nudged" (way: Way, stride: Stride) {
   var segment = Segment(:b2)
   segment.hold(Vector { x: 1.0 })
-  expect not segment.nudge(step(way, stride)) and segment.seat == Pose {}
+  expect not segment.nudge(step(way, stride)) and segment.mount == Pose {}
 }
 
 // The star's picture has no room for a spot beyond the stops.
@@ -54,5 +54,5 @@ test "a nudge in mid-swing moves the mount in full, and doesn't take the hexagon
   for tick in split(0.1) { segment.swing(Pose {}, tick) }
   expect segment.pose.tilt.x > 7.2
   expect segment.nudge(step(:right, :coarse))
-  expect segment.seat.tilt.x == 0.5 and segment.pose.tilt.x.is_near(travel, 1e-12)
+  expect segment.mount.tilt.x == 0.5 and segment.pose.tilt.x.is_near(travel, 1e-12)
 }

@@ -20,7 +20,7 @@ pub fn Outline.of(segment: Segment) -> Outline {
 
 fn Outline.has(self, point: Vector) -> Bool { is_in_hexagon((point - @center) / @scale) }
 
-// The segment whose hexagon or mount shows at a point. Later ones are drawn over earlier ones.
+// The segment whose hexagon or well shows at a point. Later ones are drawn over earlier ones.
 pub fn place_showing(mirror: Mirror, point: Vector) -> Place? {
   Place.all.last_where(place => Outline.of(mirror.at(place)).has(point)) else place_at(point)
 }

@@ -7,7 +7,7 @@ import ./vector { Vector }
 // A challenge in play, in which every mount is raised by `height`.
 fn scrambled(height: F64) -> Snapshot {
   attempt = Challenge(List.filled(Place.all.size, Pose { piston: height }))
-  Snapshot { mirror: attempt.first_mirror(), covered: Set(), first_light: attempt }
+  Snapshot { mirror: attempt.scrambled_mirror(), covered: Set(), first_light: attempt }
 }
 
 fn outcome(snapshot: Snapshot?) -> Outcome? { (try snapshot).first_light?.outcome }
@@ -22,10 +22,10 @@ test "a segment that was swinging or held comes back at rest on its mount" {
   past.record(before)
 
   back = past.take_back(scrambled(2.0)) else panic("there's nothing to undo")
-  expect back.mirror.seats() == before.mirror.seats() and back.covered == before.covered
+  expect back.mirror.mounts() == before.mirror.mounts() and back.covered == before.covered
   for place in Place.all {
     segment = back.mirror.at(place)
-    expect segment.pose == segment.seat and segment.speed == Pose {} and segment.hand is none
+    expect segment.pose == segment.mount and segment.speed == Pose {} and segment.hand is none
     expect segment.is_motor_on == (place == :c4)
   }
 }
@@ -37,7 +37,7 @@ test "it goes back through the last hundred actions, and no further" {
   for i in reverse max(count - 100, 0)..count {
     expect past.can_undo()
     now = past.take_back(now) else panic("there's nothing to undo")
-    expect now.mirror.at(:a1).seat.piston == F64(i) / 100.0
+    expect now.mirror.at(:a1).mount.piston == F64(i) / 100.0
   }
 
   expect not past.can_undo() and past.take_back(now) is none
@@ -77,7 +77,7 @@ fn act(edit now: Snapshot, action: Action) {
 }
 
 fn mounts_and_switches(snapshot: Snapshot) -> List<(Pose, Bool)> {
-  Place.all.map(place => (snapshot.mirror.at(place).seat, snapshot.mirror.at(place).is_motor_on))
+  Place.all.map(place => (snapshot.mirror.at(place).mount, snapshot.mirror.at(place).is_motor_on))
 }
 
 // The model has no Undo. It plays the actions that still stand, from a fresh page.

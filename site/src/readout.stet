@@ -11,12 +11,12 @@ pub data Edge { key neighbor: Neighbor, height: Int }
 pub data Readout { tilt_right: Int, tilt_down: Int, edges: List<Edge> }
 
 pub fn Readout.of(mirror: Mirror, place: Place) -> Readout {
-  seats = mirror.seats()
+  mounts = mirror.mounts()
   edges = place.neighbors().map(neighbor => {
-    Edge { neighbor, height: to_nanometers(-sensors.read_edge(seats, place, neighbor).gap.piston) }
+    Edge { neighbor, height: to_nanometers(-sensors.read_edge(mounts, place, neighbor).gap.piston) }
   })
 
-  tilt = mirror.at(place).seat.tilt
+  tilt = mirror.at(place).mount.tilt
   Readout {
     tilt_right: to_nanometers(tilt.x),
     tilt_down: to_nanometers(tilt.y),

@@ -63,7 +63,7 @@ fn condition_of(mirror: Mirror, beams: [Beam], sharpness: F64?) -> Condition {
 
   // A stranded segment matters even under a cover, since its neighbors still try to match it.
   stranded = Place.all.count(place => {
-    not mirror.at(place).is_motor_on and mirror.at(place).seat.length() > 0.05
+    not mirror.at(place).is_motor_on and mirror.at(place).mount.length() > 0.05
   })
 
   if stranded > 0 { return :stranded(stranded) }

@@ -64,10 +64,10 @@ expect rest_after_holding(4.0) > 4.9
 test "a correction moves the segment only while its motor is on" {
   var segment = Segment(:a1)
   segment.correct(right)
-  expect segment.pose == right and segment.seat == right
+  expect segment.pose == right and segment.mount == right
   segment.switch_motor(false)
   segment.correct(right)
-  expect segment.pose == right and segment.seat == right
+  expect segment.pose == right and segment.mount == right
 }
 
 expect Set.of(Place.all.map(place => swings_per_second(place).bits())).size == segment_count

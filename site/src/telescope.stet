@@ -16,7 +16,7 @@ import ./touch
 import ./vector { Vector }
 import ./wind { Wind }
 
-pub var mirror = first_mirror()
+pub var mirror = opening_mirror()
 pub var covered = Set<Place>()
 pub var frame = Frame()
 
@@ -38,7 +38,7 @@ tested claim not is_playing(@first_light)
   or Place.all.all(place => not @mirror.at(place).is_motor_on)
 
 // This has a name so that app.stet can say who else may make a mirror.
-fn first_mirror() -> Mirror { Mirror() }
+fn opening_mirror() -> Mirror { Mirror() }
 
 // All that happens to a telescope that's left alone. `time` is how many seconds it has had so far.
 pub fn tick(time: F64, seconds: Tick) {
@@ -48,7 +48,7 @@ pub fn tick(time: F64, seconds: Tick) {
     (was, now) = ((old @mirror).at(place), @mirror.at(place))
     now.is_motor_on == was.is_motor_on
       and identical(now.hand, was.hand)
-      and (was.is_motor_on or was.hand is not none or identical(now.seat, was.seat))
+      and (was.is_motor_on or was.hand is not none or identical(now.mount, was.mount))
   }
 
   // The only force from outside is the wind.
@@ -294,7 +294,7 @@ fn begin(attempt: Challenge) {
   remember()
   touch.cancel_all()
   touch.choose(:tune)
-  @mirror = attempt.first_mirror()
+  @mirror = attempt.scrambled_mirror()
   @first_light = attempt
   @covered = Set()
   settings.set_wind(:still)

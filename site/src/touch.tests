@@ -204,7 +204,7 @@ test "a shaken frame sways, and settles where it was" {
   expect tab.bounding_box(css(".mirror canvas")) == at_rest
 }
 
-// B1 is parked leaning outward, so its top edge is drawn beyond its mount.
+// B1 is parked leaning outward, so its top edge is drawn beyond its well.
 test "a tap on the rim of a leaning hexagon covers it, and shakes nothing" {
   set_time_limit(120s)
   tab = open_page()
@@ -223,7 +223,7 @@ fn shows_cover(tab: BrowserTab, point: Vector) -> Bool {
   colors.has(mirror_at(tab, point.x, point.y))
 }
 
-// The points just beyond each of a mount's edges at which the picture shows a cover. A mount's thin
+// The points just beyond each of a well's edges at which the picture shows a cover. A well's thin
 // rim can blend to the same color, so the cover has to show a little farther in too.
 fn points_on_cover(tab: BrowserTab, place: Place) -> List<Vector> {
   beyond = corners.map(corner => corner.rotated(0.25) * 0.91)
