@@ -1,5 +1,5 @@
-// The things that disturb the mirror. Neither may look at where a segment is, so neither can be a
-// correction in disguise.
+// The things that disturb the mirror. Neither may ask where a segment or its mount is, since that
+// could make it a correction in disguise.
 import math { tau }
 import random { Rng }
 import ./layout { Place, segment_count }
@@ -16,6 +16,7 @@ const golden_angle = 2.399963
 pub fn flick(edit mirror: Mirror, place: Place, direction: Vector, edit rng: Rng) {
   claim never uses Mirror.at
   claim never uses Mirror.poses
+  claim never uses Mirror.mounts
 
   jitter = random_pose(edit rng)
   kick = Pose { tilt: direction.rotated(0.6) * 19.0 } + jitter * 3.0
@@ -33,6 +34,7 @@ pub fn flick(edit mirror: Mirror, place: Place, direction: Vector, edit rng: Rng
 pub fn shake(edit mirror: Mirror, push: Vector, edit rng: Rng) {
   claim never uses Mirror.at
   claim never uses Mirror.poses
+  claim never uses Mirror.mounts
 
   for i, place in Place.all {
     strength = ((F64(i * 5 % segment_count) + 2.0) / F64(segment_count + 1)).sqrt()

@@ -121,6 +121,7 @@ pub fn shake() {
   claim before shove(_) { remember returned _ }
   claim never uses Mirror.at
   claim never uses Mirror.poses
+  claim never uses Mirror.mounts
 
   remember()
   shove(knocks.random_direction(edit @rng))
@@ -148,6 +149,7 @@ pub fn flick(place: Place, offset: Vector) {
   claim identical(@covered, old @covered)
   claim never uses Mirror.at
   claim never uses Mirror.poses
+  claim never uses Mirror.mounts
 
   remember()
   direction = if offset.length() < 0.15 {

@@ -16,6 +16,7 @@ pub fn Wind.forces(self, time: F64) -> List<Pose> {
   // It can't see the mirror, so it can't blow a segment home.
   claim never uses Mirror.at
   claim never uses Mirror.poses
+  claim never uses Mirror.mounts
 
   Place.all.map(place => {
     phase = F64(Int(place)) * 2.4
