@@ -61,10 +61,10 @@ pub fn Challenge.scrambled_mirror(self) -> Mirror {
 
   var mirror = Mirror()
   for place in Place.all {
-    mirror.switch_motor(place, false)
     mirror.knock(place, Knock { kick: Pose {}, slip: @scramble[Int(place)] })
   }
 
+  mirror.switch_all_motors(false)
   mirror
 }
 

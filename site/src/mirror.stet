@@ -12,7 +12,7 @@ pub type Mirror { segments: List<Segment> }
   claim every i, segment in @segments { Int(segment.place) == i }
   // Only a knock, a nudge or time moves anything. That holds for a method that's added later.
   claim every method except [knock, nudge, tick] { is_unmoved(old self, self) }
-  claim every method except [switch_motor] {
+  claim every method except [switch_motor, switch_all_motors] {
     every place: Place { @at(place).is_motor_on == old @at(place).is_motor_on }
   }
   claim every method except [hold] {
@@ -131,6 +131,12 @@ pub fn Mirror.switch_motor(edit self, place: Place, is_on: Bool) {
   claim every other: Place { other == place or identical(@at(other), old @at(other)) }
 
   @segments[Int(place)].switch_motor(is_on)
+}
+
+pub fn Mirror.switch_all_motors(edit self, is_on: Bool) {
+  claim every place: Place { @at(place).is_motor_on == is_on }
+
+  for place in Place.all { @switch_motor(place, is_on) }
 }
 
 // Lets a tick pass. `forces` has what's pushing on each segment from outside.

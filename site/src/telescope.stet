@@ -1,6 +1,7 @@
 // The page's telescope, and all that a player can do to it.
 import random
 import ./beams { reflect }
+import ./camera { Lens }
 import ./challenge { Challenge, is_first_light, random_scramble, unstacked }
 import ./chimes
 import ./experiment { Experiment, best_lens }
@@ -245,40 +246,34 @@ pub fn switch_all_motors(is_on: Bool) {
   claim if is_playing(old @first_light) and is_on { @first_light?.outcome == :taken_over }
 
   if Place.all.any(place => @mirror.at(place).is_motor_on != is_on) { remember() }
-  switch_each_motor(edit @mirror, is_on)
+  @mirror.switch_all_motors(is_on)
   judge()
 }
 
-// The loop is apart from the vars, so that the prover can see that it leaves the others alone.
-fn switch_each_motor(edit target: Mirror, is_on: Bool) {
-  claim is_unmoved(old target, target)
-  claim every place: Place { target.at(place).is_motor_on == is_on }
-
-  for place in Place.all { target.switch_motor(place, is_on) }
+// An experiment, Start over and a challenge all begin with this, and then arrange the mirror.
+fn start_afresh(lens: Lens) {
+  remember()
+  touch.cancel_all()
+  @first_light = none
+  @covered = Set()
+  settings.set_lens(lens)
 }
 
 pub fn set_up(experiment: Experiment) {
   claim is_recorded(old @history, @history, old Snapshot.of(@mirror, @covered, @first_light))
   claim @first_light is none
 
-  remember()
-  touch.cancel_all()
-  @first_light = none
+  start_afresh(best_lens(experiment))
   experiment.arrange(edit @mirror)
   @covered = experiment.covered()
-  settings.set_lens(best_lens(experiment))
 }
 
 pub fn start_over() {
   claim is_recorded(old @history, @history, old Snapshot.of(@mirror, @covered, @first_light))
   claim @first_light is none
 
-  remember()
-  touch.cancel_all()
-  @first_light = none
+  start_afresh(:wide)
   @mirror = Mirror()
-  @covered = Set()
-  settings.set_lens(:wide)
 }
 
 pub fn start_challenge(size: Int) { begin(Challenge(random_scramble(size, edit @rng))) }
@@ -293,12 +288,9 @@ fn begin(attempt: Challenge) {
     not @mirror.at(place).is_motor_on and not @covered.has(place)
   }
 
-  remember()
-  touch.cancel_all()
+  start_afresh(:wide)
   touch.choose(:tune)
+  settings.set_wind(:still)
   @mirror = attempt.scrambled_mirror()
   @first_light = attempt
-  @covered = Set()
-  settings.set_wind(:still)
-  settings.set_lens(:wide)
 }
