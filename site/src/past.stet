@@ -1,23 +1,11 @@
 // What Undo can go back to.
 import extra/undo { History }
-import ./challenge { Challenge }
-import ./layout { Place }
 import ./mirror { Mirror, is_put_back }
+import ./state { State }
 
 const most_steps = 100
 
-// All that an action can change, and that Undo puts back.
-pub data Snapshot { mirror: Mirror, covered: Set<Place>, first_light: Challenge? }
-
-pub fn Snapshot.of(
-  take mirror: Mirror,
-  take covered: Set<Place>,
-  take first_light: Challenge?,
-) -> Snapshot {
-  Snapshot { mirror, covered, first_light }
-}
-
-pub type Past { steps: History<Snapshot> = History.new(max_steps: most_steps) }
+pub type Past { steps: History<State> = History.new(max_steps: most_steps) }
   claim @steps.max_steps == 100
 
 pub fn Past.new() -> Past {
@@ -32,14 +20,14 @@ pub fn Past.can_undo(self) -> Bool {
   @steps.can_undo()
 }
 
-pub fn Past.record(edit self, take before: Snapshot) {
+pub fn Past.record(edit self, take before: State) {
   claim identical(@last(), some(before))
 
   @steps.record(before)
 }
 
 // Forgets the last action, and returns what's to take the place of `now`.
-pub fn Past.take_back(edit self, now: Snapshot) -> Snapshot? {
+pub fn Past.take_back(edit self, now: State) -> State? {
   claim (result is none) == ((old self).last() is none)
   claim if result is none { identical(self, old self) }
   claim if (old self).last() is some(before) and result is some(after) {
@@ -48,43 +36,43 @@ pub fn Past.take_back(edit self, now: Snapshot) -> Snapshot? {
 
   var before = now
   if not @steps.undo(edit before) { return none }
-  Snapshot { ..before, mirror: before.mirror.at_rest() }
+  State { ..before, mirror: before.mirror.at_rest() }
 }
 
 // There's just one more step, which leads back to `before`.
-pub spec fn is_recorded(was: Past, now: Past, before: Snapshot) -> Bool {
+pub spec fn is_recorded(was: Past, now: Past, before: State) -> Bool {
   identical(now, was.with_step(before))
 }
 
-pub spec fn is_recorded_if(is_action: Bool, was: Past, now: Past, before: Snapshot) -> Bool {
+pub spec fn is_recorded_if(is_action: Bool, was: Past, now: Past, before: State) -> Bool {
   if is_action { is_recorded(was, now, before) } else { identical(now, was) }
 }
 
 // The challenge and the mounts come back together, so it keeps none of a motor's later work.
-pub spec fn is_restored(before: Snapshot, after: Snapshot) -> Bool {
+pub spec fn is_restored(before: State, after: State) -> Bool {
   is_put_back(before.mirror, after.mirror)
     and identical(after.covered, before.covered)
     and identical(after.first_light, before.first_light)
 }
 
 // An action that's undone leaves the one before it to be undone next.
-pub proof fn undo_goes_further_back(past: Past, before: Snapshot, now: Snapshot) {
+pub proof fn undo_goes_further_back(past: Past, before: State, now: State) {
   claim identical(past.with_step(before).without_step(now).last(), past.last())
 }
 
 // These three let a claim speak of the steps, which extra/undo keeps to itself.
-pub fn Past.last(self) -> Snapshot? {
+pub fn Past.last(self) -> State? {
   var steps = copy @steps
-  var before = Snapshot { mirror: Mirror(), covered: Set(), first_light: none }
+  var before = State { mirror: Mirror() }
   if steps.undo(edit before) { before } else { none }
 }
 
-fn Past.with_step(take self, before: Snapshot) -> Past {
+fn Past.with_step(take self, before: State) -> Past {
   @record(before)
   self
 }
 
-pub fn Past.without_step(take self, now: Snapshot) -> Past {
+pub fn Past.without_step(take self, now: State) -> Past {
   _ = @take_back(now)
   self
 }

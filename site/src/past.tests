@@ -1,16 +1,17 @@
-import ./challenge { Outcome }
+import ./challenge { Challenge, Outcome }
 import ./pose { Pose }
 import ./segment { Knock }
 import ./ticks
 import ./vector { Vector }
+import ./layout { Place }
 
 // A challenge in play, in which every mount is raised by `height`.
-fn scrambled(height: F64) -> Snapshot {
+fn scrambled(height: F64) -> State {
   attempt = Challenge(List.filled(Place.all.size, Pose { piston: height }))
-  Snapshot { mirror: attempt.scrambled_mirror(), covered: Set(), first_light: attempt }
+  State { mirror: attempt.scrambled_mirror(), first_light: attempt }
 }
 
-fn outcome(snapshot: Snapshot?) -> Outcome? { (try snapshot).first_light?.outcome }
+fn outcome(state: State?) -> Outcome? { (try state).first_light?.outcome }
 
 test "a segment that was swinging or held comes back at rest on its mount" {
   var before = scrambled(1.0), past = Past()
@@ -47,18 +48,16 @@ test "a win comes back as a win, though a motor has been on since" {
   var won = scrambled(0.0), past = Past()
   if edit won.first_light is some(attempt) { attempt.judge(won.mirror, won.covered) }
   past.record(won)
-  expect outcome(past.take_back(Snapshot { ..won, mirror: Mirror() })) == :won
+  expect outcome(past.take_back(State { ..won, mirror: Mirror() })) == :won
 }
 
 type Action = start | nudge | switch(Bool) | cover | start_over
 type Choice = act(Action) | undo
 
-fn fresh() -> Snapshot {
-  Snapshot { mirror: Mirror(), covered: Set(), first_light: none }
-}
+fn fresh() -> State { State { mirror: Mirror() } }
 
 // A tick follows each action, so any motor that's on gets some work done. Two nudges win.
-fn act(edit now: Snapshot, action: Action) {
+fn act(edit now: State, action: Action) {
   match action {
     :start => now = scrambled(0.25)
     :nudge => {
@@ -76,8 +75,8 @@ fn act(edit now: Snapshot, action: Action) {
   if edit now.first_light is some(attempt) { attempt.judge(now.mirror, now.covered) }
 }
 
-fn mounts_and_switches(snapshot: Snapshot) -> List<(Pose, Bool)> {
-  Place.all.map(place => (snapshot.mirror.at(place).mount, snapshot.mirror.at(place).is_motor_on))
+fn mounts_and_switches(state: State) -> List<(Pose, Bool)> {
+  Place.all.map(place => (state.mirror.at(place).mount, state.mirror.at(place).is_motor_on))
 }
 
 // The model has no Undo. It plays the actions that still stand, from a fresh page.

@@ -5,7 +5,7 @@ import ./frame { Frame }
 import ./layout { Place }
 import ./mirror { Mirror, is_unmoved }
 import ./outline
-import ./past { Snapshot, is_recorded, is_recorded_if }
+import ./past { is_recorded, is_recorded_if }
 import ./segment { travel }
 import ./telescope
 import ./tuner
@@ -60,7 +60,7 @@ pub live being_tuned: Place? = if @tool == :tune { tuner.chosen } else { none }
 
 // A segment is held exactly while it's being dragged.
 tested claim Place.all.all(place => {
-  (telescope.mirror.at(place).hand is not none)
+  (telescope.state.mirror.at(place).hand is not none)
     == @hands.grips.any((_, grip) => grip.is_drag and grip.place == place)
 })
 
@@ -80,12 +80,12 @@ pub fn hover(point: Vector?) {
 
 // The whole picture sways with the frame.
 fn place_under(point: Vector) -> Place? {
-  outline.place_showing(telescope.mirror, point - telescope.frame.offset)
+  outline.place_showing(telescope.state.mirror, point - telescope.frame.offset)
 }
 
 pub fn choose(choice: Tool) {
   claim @hands.tool == choice
-  claim identical((telescope.mirror, telescope.frame), (old telescope.mirror, old telescope.frame))
+  claim identical((telescope.state, telescope.frame), old (telescope.state, telescope.frame))
 
   // The other tools let go of the frame, and of nothing else.
   claim every pointer: Int {
@@ -103,26 +103,26 @@ pub fn choose(choice: Tool) {
 
 // `offset` is where the tap landed, from the segment's center.
 pub fn tap(place: Place, offset: Vector) {
-  claim if old @hands.tool == :cover { identical(telescope.mirror, old telescope.mirror) }
+  claim if old @hands.tool == :cover { identical(telescope.state.mirror, old telescope.state.mirror) }
   claim if old @hands.tool == :tune {
-    identical(telescope.mirror, old telescope.mirror) and tuner.chosen == place
+    identical(telescope.state.mirror, old telescope.state.mirror) and tuner.chosen == place
   }
 
-  claim if old @hands.tool == :motor { is_unmoved(old telescope.mirror, telescope.mirror) }
+  claim if old @hands.tool == :motor { is_unmoved(old telescope.state.mirror, telescope.state.mirror) }
   claim if old @hands.tool != :cover { telescope.toggle_cover never called }
   claim if old @hands.tool != :motor { telescope.toggle_motor never called }
 
   // It changes the one cover or motor that it's meant to, and no other.
   claim if old @hands.tool == :cover {
     every other: Place {
-      telescope.covered.has(other) == ((old telescope.covered).has(other) != (other == place))
+      telescope.state.covered.has(other) == ((old telescope.state.covered).has(other) != (other == place))
     }
   }
 
   claim if old @hands.tool == :motor {
     every other: Place {
-      telescope.mirror.at(other).is_motor_on
-        == ((old telescope.mirror).at(other).is_motor_on != (other == place))
+      telescope.state.mirror.at(other).is_motor_on
+        == ((old telescope.state.mirror).at(other).is_motor_on != (other == place))
     }
   }
 
@@ -138,7 +138,7 @@ pub fn tap(place: Place, offset: Vector) {
 }
 
 pub fn press(pointer: Int, point: Vector, on_screen: Vector) {
-  claim is_unmoved(old telescope.mirror, telescope.mirror) and Frame.shove never called
+  claim is_unmoved(old telescope.state.mirror, telescope.state.mirror) and Frame.shove never called
 
   cancel(pointer)
   if point.length() > layout.frame_radius + tap_slack { return }
@@ -154,17 +154,16 @@ fn is_taken(place: Place, pointer: Int) -> Bool {
 
 // Drags a segment one step from the keyboard, which keeps hold of it until `lift` or `cancel`.
 pub fn steer(place: Place, direction: Vector) {
-  claim is_unmoved(old telescope.mirror, telescope.mirror)
+  claim is_unmoved(old telescope.state.mirror, telescope.state.mirror)
 
   // Only the first step of a drag is an action.
-  spec begins = (old telescope.mirror).at(place).hand is none
+  spec begins = (old telescope.state.mirror).at(place).hand is none
     and not (old @hands.grips).any((other, grip) => other != keyboard and grip.place == place)
-  spec start = old Snapshot.of(telescope.mirror, telescope.covered, telescope.first_light)
-  claim is_recorded_if(begins, old telescope.history, telescope.history, start)
+  claim is_recorded_if(begins, old telescope.history, telescope.history, old telescope.state)
 
   if is_taken(place, keyboard) { return }
-  if telescope.mirror.at(place).hand is none { begin_drag(place) }
-  from = telescope.mirror.at(place).hand else telescope.mirror.at(place).pose.tilt
+  if telescope.state.mirror.at(place).hand is none { begin_drag(place) }
+  from = telescope.state.mirror.at(place).hand else telescope.state.mirror.at(place).pose.tilt
   cancel(keyboard)
   @hands.grips[keyboard] = Grip {
     place,
@@ -180,7 +179,7 @@ pub fn move(pointer: Int, point: Vector, on_screen: Vector) {
   // Only dragging the frame with Flick knocks anything or sways it. A hand on a segment does its
   // work as time passes.
   claim if old @hands.tool != :flick or not is_on_frame((old @hands.grips).get(pointer)) {
-    is_unmoved(old telescope.mirror, telescope.mirror) and Frame.shove never called
+    is_unmoved(old telescope.state.mirror, telescope.state.mirror) and Frame.shove never called
   }
 
   // A pointer that holds nothing can't pick anything up on its way.
@@ -192,15 +191,14 @@ pub fn move(pointer: Int, point: Vector, on_screen: Vector) {
     and not held.is_drag
     and not ((point - held.start).length() <= 0.14)
     and not ((on_screen - held.start_on_screen).length() <= 10.0 + 1e-3)
-  spec start = old Snapshot.of(telescope.mirror, telescope.covered, telescope.first_light)
-  claim is_recorded_if(begins, old telescope.history, telescope.history, start)
+  claim is_recorded_if(begins, old telescope.history, telescope.history, old telescope.state)
   claim if begins { @hands.grips.get(pointer)?.is_drag == true }
 
   // Until then it's a tap. It costs no move, takes hold of nothing, and stays where it began.
   claim if not begins and (old @hands.grips).get(pointer)?.is_drag == false {
     identical(
-      (@hands, telescope.mirror, telescope.frame, telescope.first_light),
-      old (@hands, telescope.mirror, telescope.frame, telescope.first_light),
+      (@hands, telescope.state, telescope.frame),
+      old (@hands, telescope.state, telescope.frame),
     )
   }
 
@@ -210,7 +208,7 @@ pub fn move(pointer: Int, point: Vector, on_screen: Vector) {
     if (on_screen - grip.start_on_screen).length() <= tap_slack_on_screen { return }
     grip.is_drag = true
     if grip.place is some(place) {
-      grip.first_tilt = telescope.mirror.at(place).pose.tilt
+      grip.first_tilt = telescope.state.mirror.at(place).pose.tilt
       begin_drag(place)
     } else {
       telescope.remember()
@@ -229,9 +227,8 @@ pub fn move(pointer: Int, point: Vector, on_screen: Vector) {
 }
 
 fn begin_drag(place: Place) {
-  spec start = old Snapshot.of(telescope.mirror, telescope.covered, telescope.first_light)
-  claim is_recorded(old telescope.history, telescope.history, start)
-  claim identical(telescope.mirror, old telescope.mirror)
+  claim is_recorded(old telescope.history, telescope.history, old telescope.state)
+  claim identical(telescope.state.mirror, old telescope.state.mirror)
 
   telescope.remember()
   telescope.count_move()
@@ -261,10 +258,10 @@ pub fn lift(pointer: Int) {
 // Lets go without tapping.
 pub fn cancel(pointer: Int) {
   claim identical(telescope.history, old telescope.history)
-  claim is_unmoved(old telescope.mirror, telescope.mirror)
+  claim is_unmoved(old telescope.state.mirror, telescope.state.mirror)
   claim @hands.tool == old @hands.tool
   claim if (old @hands.grips).get(pointer) is some(held) and held.place is some(released) {
-    telescope.mirror.at(released).hand is none
+    telescope.state.mirror.at(released).hand is none
   }
 
   grip = @hands.grips.swap_remove(pointer) else return

@@ -13,8 +13,8 @@ pub fn set_stride(choice: Stride) { @stride = choice }
 pub fn nudge(way: Way) {
   // It moves only the chosen segment, by exactly its step or not at all.
   claim is_nudged(
-    old telescope.mirror,
-    telescope.mirror,
+    old telescope.state.mirror,
+    telescope.state.mirror,
     old @chosen,
     nudges.step(way, old @stride),
   )
