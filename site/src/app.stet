@@ -94,11 +94,12 @@ claim never uses Mirror.at_rest except [Past.take_back]
 claim never uses telescope.undo except [UndoButton, commands.press]
 
 // Only an action adds a step to undo.
-claim never uses Past.record except [telescope.remember, telescope.nudge]
+claim never uses Past.record except [telescope.remember]
 
 claim never uses telescope.remember except [
   telescope.flick,
   telescope.shake,
+  telescope.nudge,
   telescope.toggle_cover,
   telescope.toggle_motor,
   telescope.cover_all,

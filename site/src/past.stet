@@ -5,6 +5,9 @@ import ./state { State }
 
 const most_steps = 100
 
+// History gives a step back only in exchange for one to redo. There's no redo, so any will do.
+const stand_in = State { mirror: Mirror() }
+
 pub type Past { steps: History<State> = History.new(max_steps: most_steps) }
   claim @steps.max_steps == 100
 
@@ -26,15 +29,15 @@ pub fn Past.record(edit self, take before: State) {
   @steps.record(before)
 }
 
-// Forgets the last action, and returns what's to take the place of `now`.
-pub fn Past.take_back(edit self, now: State) -> State? {
+// Forgets the last action, and returns the state from before it, at rest.
+pub fn Past.take_back(edit self) -> State? {
   claim (result is none) == ((old self).last() is none)
   claim if result is none { identical(self, old self) }
   claim if (old self).last() is some(before) and result is some(after) {
     is_restored(before, after)
   }
 
-  var before = now
+  var before = stand_in
   if not @steps.undo(edit before) { return none }
   State { ..before, mirror: before.mirror.at_rest() }
 }
@@ -56,14 +59,14 @@ pub spec fn is_restored(before: State, after: State) -> Bool {
 }
 
 // An action that's undone leaves the one before it to be undone next.
-pub proof fn undo_goes_further_back(past: Past, before: State, now: State) {
-  claim identical(past.with_step(before).without_step(now).last(), past.last())
+pub proof fn undo_goes_further_back(past: Past, before: State) {
+  claim identical(past.with_step(before).without_step().last(), past.last())
 }
 
 // These three let a claim speak of the steps, which extra/undo keeps to itself.
 pub fn Past.last(self) -> State? {
   var steps = copy @steps
-  var before = State { mirror: Mirror() }
+  var before = stand_in
   if steps.undo(edit before) { before } else { none }
 }
 
@@ -72,7 +75,7 @@ fn Past.with_step(take self, before: State) -> Past {
   self
 }
 
-pub fn Past.without_step(take self, now: State) -> Past {
-  _ = @take_back(now)
+pub fn Past.without_step(take self) -> Past {
+  _ = @take_back()
   self
 }

@@ -22,7 +22,7 @@ test "a segment that was swinging or held comes back at rest on its mount" {
   before.covered.add(:c6)
   past.record(before)
 
-  back = past.take_back(scrambled(2.0)) else panic("there's nothing to undo")
+  back = past.take_back() else panic("there's nothing to undo")
   expect back.mirror.mounts() == before.mirror.mounts() and back.covered == before.covered
   for place in Place.all {
     segment = back.mirror.at(place)
@@ -33,22 +33,22 @@ test "a segment that was swinging or held comes back at rest on its mount" {
 
 test "it goes back through the last hundred actions, and no further" {
   count = each(0, 1, 99, 100, 101, 250)
-  var past = Past(), now = scrambled(0.0)
+  var past = Past()
   for i in 0..count { past.record(scrambled(F64(i) / 100.0)) }
   for i in reverse max(count - 100, 0)..count {
     expect past.can_undo()
-    now = past.take_back(now) else panic("there's nothing to undo")
-    expect now.mirror.at(:a1).mount.piston == F64(i) / 100.0
+    back = past.take_back() else panic("there's nothing to undo")
+    expect back.mirror.at(:a1).mount.piston == F64(i) / 100.0
   }
 
-  expect not past.can_undo() and past.take_back(now) is none
+  expect not past.can_undo() and past.take_back() is none
 }
 
-test "a win comes back as a win, though a motor has been on since" {
+test "a win comes back as a win" {
   var won = scrambled(0.0), past = Past()
   if edit won.first_light is some(attempt) { attempt.judge(won.mirror, won.covered) }
   past.record(won)
-  expect outcome(past.take_back(State { ..won, mirror: Mirror() })) == :won
+  expect outcome(past.take_back()) == :won
 }
 
 type Action = start | nudge | switch(Bool) | cover | start_over
@@ -91,7 +91,7 @@ test "it's as if the actions that were undone had never been made" (choices: Lis
     }
 
     expect past.can_undo() == (standing.pop() is not none)
-    now = past.take_back(now) else continue
+    now = past.take_back() else continue
     var replayed = fresh()
     for action in standing { act(edit replayed, action) }
     expect now.first_light == replayed.first_light and now.covered == replayed.covered

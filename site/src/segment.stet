@@ -70,15 +70,22 @@ pub fn Segment.nudge(edit self, step: Pose) -> Bool {
   // The hexagon goes with its mount, unless it has swung so far out that it meets a stop.
   claim if result { identical(@pose, (old @pose + step).limited_to(travel)) }
 
-  moved = @mount + step
-  fits = moved.piston.abs() <= travel + rounding and moved.tilt.length() <= travel + rounding
-  if @hand is not none or not fits { return false }
-  @mount = moved
+  if not @allows_nudge(step) { return false }
+  @mount += step
   @pose = (@pose + step).limited_to(travel)
   true
 }
 
-// Only a hand or a stop gets in the way of a nudge.
+pub fn Segment.allows_nudge(self, step: Pose) -> Bool {
+  claim result == @can_take(step)
+
+  moved = @mount + step
+  fits = moved.piston.abs() <= travel + rounding and moved.tilt.length() <= travel + rounding
+  @hand is none and fits
+}
+
+// Only a hand or a stop gets in the way of a nudge. The figures are spelled out, so that a slip in
+// a constant can't change this too.
 pub spec fn Segment.can_take(self, step: Pose) -> Bool {
   @hand is none and (@mount + step).is_within(7.5 + 1e-9)
 }

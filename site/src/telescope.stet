@@ -90,14 +90,14 @@ pub fn remember() {
 }
 
 pub fn undo() {
-  claim identical(@history, (old @history).without_step(old @state))
+  claim identical(@history, (old @history).without_step())
   claim if (old @history).last() is some(before) {
     is_restored(before, @state)
   } else {
     identical(@state, old @state) and touch.cancel_all never called
   }
 
-  before = @history.take_back(@state) else return
+  before = @history.take_back() else return
   touch.cancel_all()
   @state = before
   @frame = Frame()
@@ -160,9 +160,9 @@ pub fn nudge(place: Place, step: Pose) {
   claim is_recorded_if(is_action, old @history, @history, old @state)
   claim is_nudged(old @state.mirror, @state.mirror, place, step) and identical(@state.covered, old @state.covered)
 
-  before = @state
-  if @state.mirror.nudge(place, step) {
-    @history.record(before)
+  if @state.mirror.at(place).allows_nudge(step) {
+    remember()
+    _ = @state.mirror.nudge(place, step)
     count_move()
   }
 
