@@ -68,7 +68,8 @@ pub fn tick(time: F64, seconds: Tick) {
 fn judge() {
   claim identical(@history, old @history)
   claim identical((@state.mirror, @state.covered), old (@state.mirror, @state.covered))
-  claim if is_playing(old @state.first_light) and any place: Place { @state.mirror.at(place).is_motor_on } {
+  claim if is_playing(old @state.first_light)
+      and any place: Place { @state.mirror.at(place).is_motor_on } {
     @state.first_light?.outcome == :taken_over
   }
 
@@ -132,7 +133,8 @@ pub fn shove(push: Vector) {
 
 pub fn hold(place: Place, tilt: Vector?) {
   claim identical(@history, old @history)
-  claim is_unmoved(old @state.mirror, @state.mirror) and identical(@state.covered, old @state.covered)
+  claim is_unmoved(old @state.mirror, @state.mirror)
+    and identical(@state.covered, old @state.covered)
 
   @state.mirror.hold(place, tilt)
 }
@@ -158,7 +160,8 @@ pub fn flick(place: Place, offset: Vector) {
 pub fn nudge(place: Place, step: Pose) {
   spec is_action = (old @state.mirror).at(place).can_take(step)
   claim is_recorded_if(is_action, old @history, @history, old @state)
-  claim is_nudged(old @state.mirror, @state.mirror, place, step) and identical(@state.covered, old @state.covered)
+  claim is_nudged(old @state.mirror, @state.mirror, place, step)
+    and identical(@state.covered, old @state.covered)
 
   if @state.mirror.at(place).allows_nudge(step) {
     remember()
@@ -182,17 +185,25 @@ pub fn toggle_cover(place: Place) {
       == if (old @state.covered).has(other) == (other == place) { 1 } else { 0 }
   }
 
-  claim every beam in @beams { identical(beam.pose, (old @state.mirror).at(beam.place).pose) }
+  claim every beam in @beams {
+    identical(beam.pose, (old @state.mirror).at(beam.place).pose)
+  }
 
   remember()
-  if @state.covered.has(place) { @state.covered.swap_remove(place) } else { @state.covered.add(place) }
+  if @state.covered.has(place) {
+    @state.covered.swap_remove(place)
+  } else {
+    @state.covered.add(place)
+  }
 }
 
 pub fn toggle_motor(place: Place) {
   claim is_recorded(old @history, @history, old @state)
-  claim is_unmoved(old @state.mirror, @state.mirror) and identical(@state.covered, old @state.covered)
+  claim is_unmoved(old @state.mirror, @state.mirror)
+    and identical(@state.covered, old @state.covered)
   claim every other: Place {
-    @state.mirror.at(other).is_motor_on == ((old @state.mirror).at(other).is_motor_on != (other == place))
+    @state.mirror.at(other).is_motor_on
+      == ((old @state.mirror).at(other).is_motor_on != (other == place))
   }
 
   claim if is_playing(old @state.first_light) and @state.mirror.at(place).is_motor_on {
@@ -230,9 +241,12 @@ pub fn uncover_all() {
 pub fn switch_all_motors(is_on: Bool) {
   spec is_action = any place: Place { (old @state.mirror).at(place).is_motor_on != is_on }
   claim is_recorded_if(is_action, old @history, @history, old @state)
-  claim is_unmoved(old @state.mirror, @state.mirror) and identical(@state.covered, old @state.covered)
+  claim is_unmoved(old @state.mirror, @state.mirror)
+    and identical(@state.covered, old @state.covered)
   claim every place: Place { @state.mirror.at(place).is_motor_on == is_on }
-  claim if is_playing(old @state.first_light) and is_on { @state.first_light?.outcome == :taken_over }
+  claim if is_playing(old @state.first_light) and is_on {
+    @state.first_light?.outcome == :taken_over
+  }
 
   if Place.all.any(place => @state.mirror.at(place).is_motor_on != is_on) { remember() }
   @state.mirror.switch_all_motors(is_on)
