@@ -19,7 +19,11 @@ body {
 /* The two views are as large as they can be while they and their controls fit in the window. */
 main {
   --gutter: clamp(1rem, 3vw, 2.5rem);
-  --view: clamp(min(28rem, 100dvh - 5rem), 100dvh - 20.5rem, 52rem);
+  --gap: 0.4rem;
+
+  /* This is the height of the masthead, and of the tools, the hint, the nudges and the readings. */
+  --controls: 20.5rem;
+  --view: clamp(min(28rem, 100dvh - 5rem), 100dvh - var(--controls), 52rem);
   background: none;
   box-sizing: content-box;
   max-width: calc(2 * var(--view) + var(--gutter));
@@ -60,14 +64,14 @@ main {
 .stage {
   display: grid;
   grid-template: "mirror sky" "toolbar sky-options" "toolbar gauges" 1fr / minmax(0, 1fr) minmax(0, 1fr);
-  gap: 0.4rem var(--gutter);
+  gap: var(--gap) var(--gutter);
+}
 
-  &:has(.nudges, .progress) {
-    grid-template-areas: "mirror sky" "toolbar sky-options" "toolbar gauges" "nudges gauges" "readings progress";
-    grid-template-rows: auto auto auto 1fr auto;
+main:is(.tuning, .challenge) .stage {
+  grid-template-areas: "mirror sky" "toolbar sky-options" "toolbar gauges" "nudges gauges" "readings progress";
+  grid-template-rows: auto auto auto 1fr auto;
 
-    .sky { scroll-margin-top: 0.4rem }
-  }
+  .sky { scroll-margin-top: 0.4rem }
 }
 
 .mirror, .sky {
@@ -220,6 +224,13 @@ main {
   dl { display: grid; grid-template-columns: repeat(auto-fill, minmax(3.3rem, 1fr)); gap: 0 0.25rem }
 }
 
+/* These are the cards. */
+.progress, .experiments > * {
+  border: 1px solid var(--line);
+  border-radius: 0.7rem;
+  background: rgb(24 31 56 / 0.55);
+}
+
 .progress {
   grid-area: progress;
   align-self: start;
@@ -227,9 +238,6 @@ main {
   grid-template-columns: minmax(0, 1fr) auto auto;
   align-items: baseline;
   padding: 0.3rem 0.6rem 0.4rem;
-  border: 1px solid var(--line);
-  border-radius: 0.7rem;
-  background: rgb(24 31 56 / 0.55);
   font-size: 0.9rem;
   line-height: 1.25;
 
@@ -284,9 +292,6 @@ main {
     align-content: start;
     gap: 0.1rem;
     padding: 0.6rem 0.8rem;
-    border: 1px solid var(--line);
-    border-radius: 0.7rem;
-    background: rgb(24 31 56 / 0.55);
     text-align: start;
     white-space: normal;
     transition: border-color 150ms;
@@ -318,21 +323,37 @@ main {
   strong { color: var(--cream) }
 }
 
-/* A touch screen's buttons are larger, and these keep them from taking another row. */
+/* A touch screen's buttons are taller and wider. The line under the title shrinks until the two are
+   no taller than the buttons beside them, and wraps before it would push those onto another row.
+   It can't just be hidden in a challenge, since Undo would move as one comes and goes. */
 @media (pointer: coarse) {
-  .if-room { display: none }
   .masthead hgroup { flex: auto }
   .masthead p { contain: inline-size; margin-bottom: -0.4rem; font-size: 0.75rem; line-height: 1 }
 }
 
-/* In an upright window the star goes above the mirror, where a hand doesn't hide it. */
+/* In an upright window the star goes above the mirror, where a hand doesn't hide it. app.stet gives
+   main the class of one of three arrangements.
+
+   .full            .tuning                 .challenge
+   By default       With Tune               In a challenge, with another tool
+
+   title            title                   title
+   star             star      readings      star
+   toggles Undo     toggles   Undo          toggles
+   mirror           mirror    nudges        mirror    Undo
+   tools            any challenge           challenge
+   gauges           gauges                  gauges
+                    tools                   tools */
 @media (max-width: 36rem), (orientation: portrait) {
+  /* This is .full, and the other two start from it. */
   main {
-    --full-view: min(100vw - 1.5rem, 40rem, max(16rem, (100dvh - 10rem) / 2));
+    /* This is the height of the title, the star's buttons and the tools. */
+    --full-controls: 10rem;
+    --full-view: min(100vw - 1.5rem, 40rem, max(16rem, (100dvh - var(--full-controls)) / 2));
     --view: var(--full-view);
     display: flex;
     flex-direction: column;
-    gap: 0.4rem;
+    gap: var(--gap);
     max-width: 40rem;
     padding: 0.5rem 0.75rem 2rem;
   }
@@ -352,73 +373,82 @@ main {
   .gauges .hint { min-height: 2lh }
   .experiments { margin-top: 0 }
 
-  /* To tune, the views shrink, and have the readings and the nudges beside them. The stage comes
-     after those, so that its changing words never move a button from under a finger. */
-  main:has(.nudges, .progress) {
+  /* These two share a grid, in which the views shrink and have a column beside them. The challenge
+     comes below that, so that its changing words never move a nudge from under a finger. */
+  main:is(.tuning, .challenge) {
+    /* This is the height of the title, the star's buttons, the challenge, the gauges and the tools. */
+    --controls: 17.5rem;
     --side: clamp(7rem, 28vw, 9rem);
-    --view: min(100vw - 1.5rem - var(--side), 30rem, max(11rem, (100dvh - 17.5rem) / 2));
+    --view: min(100vw - 1.5rem - var(--side), 30rem, max(11rem, (100dvh - var(--controls)) / 2));
+    --tight-gap: 0.3rem;
     display: grid;
     grid-template-columns: 1fr var(--view) calc(var(--side) + 0.5rem) 1fr;
     grid-template-areas: "title title title title" ". sky readings ." ". sky-options sky-options ." ". mirror nudges .";
-    gap: 0.3rem 0;
+    gap: var(--tight-gap) 0;
     padding-inline: 0.5rem;
 
     hgroup { grid-area: title }
     .progress, .toolbar, .gauges > *, .experiments, .options { grid-area: auto / 1 / auto / -1 }
+    .progress { font-size: clamp(0.78rem, 3.6vw, 0.9rem) }
     .gauges { display: contents }
     .gauges .hint { order: 1 }
 
-    .sky { scroll-margin-top: 3rem }
     .sky-options { width: 100%; gap: 0; flex-wrap: nowrap }
     .sky-options .ghost svg { display: none }
-    .nudges, .readings { align-self: center; width: var(--side); margin-inline-start: 0.5rem }
+  }
 
-    .nudges { display: grid; grid-template-columns: 1fr 1fr }
-    .nudges .segmented { grid-column: 1 / -1 }
-    .nudges button { flex: auto; min-width: 0; min-height: 2.4rem; padding-inline: 0 }
+  /* The column has the readings, Undo and the nudges. */
+  main.tuning {
+    .readings, .undo, .nudges { width: var(--side) }
+    .readings, .nudges { align-self: center; margin-inline-start: 0.5rem }
 
     .readings, .readings dl { grid-template-columns: 1fr }
     .readings dl div { display: flex; justify-content: space-between; max-width: 6rem }
 
     /* This is room for six edges, so that the tilt stays put when a segment has fewer. */
     .readings dl { height: 6lh; align-content: start }
-    .progress { font-size: clamp(0.78rem, 3.6vw, 0.9rem) }
+
+    .nudges { display: grid; grid-template-columns: 1fr 1fr }
+    .nudges .segmented { grid-column: 1 / -1 }
+    .nudges button { flex: auto; min-width: 0; min-height: 2.4rem; padding-inline: 0 }
   }
 
-  /* Undo goes above the nudges, and the other three stay in the middle under the star. */
-  main:has(.nudges) .undo { width: var(--side) }
-
   /* Undo can bring a challenge or take one away, and mustn't move from under a finger as it does.
-     So with the other tools, it stays where the full star's corner would be, beside the mirror.
-     The 0.2rem makes up for the two narrower gaps above it. */
-  main:has(.progress):not(:has(.nudges)) .sky-options {
+     So it stays where .full has it, and a blank keeps the toggles under the star. */
+  main.challenge .sky-options {
     position: relative;
 
     &::after { content: ""; width: var(--side); margin-inline-start: auto }
 
+    /* Its row has risen by all that the star and the gap on each side of the star have shrunk. */
     .undo {
       position: absolute;
-      top: calc(var(--full-view) - var(--view) + 0.2rem);
+      top: calc(var(--full-view) - var(--view) + 2 * (var(--gap) - var(--tight-gap)));
       inset-inline-end: calc(50% - var(--full-view) / 2);
     }
   }
 }
 
-@media (max-width: 30rem) {
-  .toolbar .segmented svg, .if-room { display: none }
-}
-
-/* This makes room for Shake beside the tools. */
-@media (max-width: 22rem) {
-  .toolbar svg { display: none }
-}
-
 /* On a phone that's on its side, the views come before everything else. */
 @media (orientation: landscape) and (max-height: 32rem) {
-  main { display: flex; flex-direction: column; gap: 0.4rem; padding-top: 0.4rem }
+  main { display: flex; flex-direction: column; gap: var(--gap); padding-top: 0.4rem }
 
   .masthead { display: contents }
   .masthead h1 { font-size: 1.2rem }
-  .masthead p, .toolbar .segmented svg, .if-room { display: none }
+  .masthead p { display: none }
   .options { order: 1; margin-top: 0.75rem }
+}
+
+/* As room runs out, these keep Shake beside the tools. First its last two words go, then the tools'
+   icons, and then its own. */
+@media (pointer: coarse), (max-width: 30rem), (orientation: landscape) and (max-height: 32rem) {
+  .if-room { display: none }
+}
+
+@media (max-width: 30rem), (orientation: landscape) and (max-height: 32rem) {
+  .toolbar .segmented svg { display: none }
+}
+
+@media (max-width: 22rem) {
+  .toolbar svg { display: none }
 }

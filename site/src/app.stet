@@ -25,6 +25,17 @@ import ./undo_view { UndoButton }
 
 const config = site.Config { base: "./", wasm: ["site/src/camera"] }
 
+// style.css lays the page out in one of these ways.
+type Arrangement = full | tuning | challenge
+
+live arrangement: Arrangement = if touch.tool == :tune {
+  :tuning
+} else if telescope.first_light is not none {
+  :challenge
+} else {
+  :full
+}
+
 view Page() {
   <Keys>
     <Masthead/>
@@ -45,7 +56,7 @@ view Page() {
 
 // This is apart from Page so that the views inside it aren't allowed to make up a key press.
 view Keys(children: view()) {
-  <main class="dark" on.keydown={commands.press(event)}>children()</main>
+  <main class="dark {@arrangement.name}" on.keydown={commands.press(event)}>children()</main>
 }
 
 // The rest of this file says who may call what, rule by rule, so that a new handler or task can't
