@@ -1,7 +1,8 @@
 import test_tabs { BrowserTab, TestColor, becomes_true, css, wait }
 import ./helpers {
-  expect_dipper_intact, gauges, has_spot_at, is_middle_white, mirror_at, open_dipper, open_page,
-  segment, status, tap_mirror, try_experiment, use_tool,
+  expect_dipper_intact, gauges, has_spot_at, is_middle_white, mirror_at, open_dipper,
+  open_on_device, open_page, segment, status, switch_motors_off, tap_mirror, try_experiment,
+  use_tool,
 }
 import ./layout { Place }
 
@@ -16,6 +17,21 @@ test "a shake scatters the star, and the motors gather it again" {
   expect not is_middle_white(tab)
   wait(15s)
   expect is_middle_white(tab)
+}
+
+test "README.md's example runs as shown" {
+  set_time_limit(120s)
+  tab = open_on_device(false)
+  tab.click("Still")
+  switch_motors_off(tab)
+  tab.click("Shake the frame")
+  wait(10s)
+  expect not is_middle_white(tab)
+  expect status(tab) == "18 segments are out of line, and their motors are off."
+  tab.click("Switch on")
+  wait(20s)
+  expect is_middle_white(tab) and gauges(tab)[0] == "100%"
+  expect status(tab) == "The light is arriving in step."
 }
 
 test "a flicked segment's spot stays out while its motor is off, and comes home once it's on" {
