@@ -255,6 +255,8 @@ pub fn switch_all_motors(is_on: Bool) {
 
 // An experiment, Start over and a challenge all begin with this, and then arrange the mirror.
 fn start_afresh(lens: Lens) {
+  claim is_recorded(old @history, @history, old @state)
+
   remember()
   touch.cancel_all()
   @state.first_light = none

@@ -96,6 +96,7 @@ fn place_under(point: Vector) -> Place? {
 
 pub fn choose(choice: Tool) {
   claim @hands.tool == choice
+  claim identical(telescope.history, old telescope.history)
   claim identical((telescope.state, telescope.frame), old (telescope.state, telescope.frame))
 
   // The other tools let go of the frame, and of nothing else.
@@ -248,6 +249,9 @@ fn begin_drag(pointer: Int, drag: Grip) {
     if @hands.tool == :tune { tuner.choose(place) }
   }
 
+  // This spares the prover a long search.
+  prove identical((@hands, telescope.state.mirror), old (@hands, telescope.state.mirror))
+
   // The keyboard may still have hold of another hexagon.
   if @hands.grips.get(pointer) is some(:keyboard_drag(_)) { cancel(pointer) }
   @hands.grips[pointer] = drag
@@ -259,7 +263,9 @@ fn follow(pointer: Int, point: Vector) {
   claim if (old @hands.grips).get(pointer) is some(:frame_drag(_)) {
     @hands.grips.get(pointer) is some(:frame_drag(_))
   } else {
-    identical(@hands, old @hands) and Frame.shove never called
+    identical(@hands, old @hands)
+      and is_unmoved(old telescope.state.mirror, telescope.state.mirror)
+      and Frame.shove never called
   }
 
   grip = @hands.grips.get(pointer) else return
